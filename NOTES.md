@@ -1,0 +1,15 @@
+# Notes
+
+## Open questions about the spec
+- **What are "raw pixel rows"?** Taken to be 8-bit red, green and blue, interleaved, in and out. So an output row waits for its slowest color, and the other two keep their rows meanwhile. A panel that's fed one color at a time could need fewer rows than are reported.
+- **Must rows be discarded oldest first?** Taken as no, since the spec asks how *few* rows are needed: a row goes right after its last use, and one that's never sampled is never stored. A ring buffer could need more rows than are reported, if the grid skips rows or reverses their order.
+- **What lies outside the source frame?** Taken to be black, as is usual around a lens's image, and not a repeat of the edge.
+- **Does the hardware round as this does?** The spec gives no precision. README.md gives the arithmetic that was chosen.
+
+## Rules that must always hold
+1. The streamed picture is, byte for byte, the one that I'd get by warping the whole frame at once.
+2. An identity grid gives me my frames back unchanged.
+3. A grid that needs more rows than I allow is refused before any output. Any other is accepted, and never holds more rows than I allow.
+4. Pixels from one frame never show up in the next.
+5. The peak that I'm told is the true one: that many rows are enough, and no fewer would do.
+6. Each row comes out as soon as it can, without waiting for the rest of the frame.
