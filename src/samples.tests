@@ -1,0 +1,57 @@
+// Grids for the tests to share.
+import random
+import ./grid { Grid, Node }
+import ./picture { Extent, Point }
+
+// Makes a grid from a function of a color's index and a node's output pixel.
+pub fn grid_of(frame: Extent, cell: Extent, source: fn(Int, Int, Int) -> Point) -> Grid {
+  var nodes = List<Node>()
+  for row in 0..=frame.height.ceil_div(cell.height) {
+    for column in 0..=frame.width.ceil_div(cell.width) {
+      (x, y) = (column * cell.width, row * cell.height)
+      nodes.push([source(0, x, y), source(1, x, y), source(2, x, y)])
+    }
+  }
+
+  Grid { frame, cell, nodes }
+}
+
+pub fn extent(width: Int, height: Int) -> Extent { Extent { width, height } }
+pub fn pixel(x: Int, y: Int) -> Point { Point { x: x * 256, y: y * 256 } }
+
+pub type Side = Int where 1 <= it <= 14
+
+pub type Bend =
+  | identity
+  | gentle        // within two pixels of where it started
+  | whole_pixels  // so that many points fall exactly on a row
+  | upside_down
+  | scrambled  // anywhere in or near the frame
+  | extreme    // at the ends of a coordinate's range
+
+// The recipe for a small grid, for a test to take as a generated parameter.
+pub data Sample {
+  width: Side,
+  height: Side,
+  cell_width: Side,
+  cell_height: Side,
+  bends: [Bend; 3],
+  seed: u32,
+}
+
+pub fn Sample.grid(self) -> Grid {
+  var rng = random.new(@seed)
+  grid_of(extent(@width, @height), extent(@cell_width, @cell_height), (color, x, y) => {
+    match @bends[color] {
+      :identity => pixel(x, y)
+      :gentle => Point { x: x * 256 + rng.between(-512, 512), y: y * 256 + rng.between(-512, 512) }
+      :whole_pixels => pixel(x + rng.between(-1, 1), y + rng.between(-2, 2))
+      :upside_down => pixel(x, @height - 1 - y)
+      :scrambled => Point {
+        x: rng.between(-512, (@width + 1) * 256),
+        y: rng.between(-512, (@height + 1) * 256),
+      }
+      :extreme => pixel(rng.between(-1, 1) * 1_000_000, rng.between(-1, 1) * 1_000_000)
+    }
+  })
+}
