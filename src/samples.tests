@@ -55,3 +55,13 @@ pub fn Sample.grid(self) -> Grid {
     }
   })
 }
+
+pub fn file_text(grid: Grid) -> Text {
+  var text =
+    "frame {grid.frame.width} {grid.frame.height}\ncell {grid.cell.width} {grid.cell.height}\n"
+  for node in grid.nodes {
+    text += node.map(point => "{F64(point.x) / 256.0} {F64(point.y) / 256.0}").join("  ") + "\n"
+  }
+
+  text
+}
