@@ -22,3 +22,54 @@ pub fn source_of(grid: Grid, color: Int, x: Int, y: Int) -> (Int, Int) {
 
 // Divides, and rounds a half upward.
 fn nearest(dividend: Int, divisor: Int) -> Int { (2 * dividend + divisor).floor_div(2 * divisor) }
+
+// A source pixel that has a share in an output pixel. The weights are in 65,536ths.
+pub data Tap { column: Int, row: Int, weight: Int }
+
+// A source pixel's weight falls from full, at the point itself, to nothing one pixel away.
+pub fn taps(grid: Grid, color: Int, x: Int, y: Int) -> List<Tap> {
+  (source_x, source_y) = source_of(grid, color, x, y)
+  var found = List<Tap>()
+  for row in 0..grid.frame.height {
+    row_weight = 256 - (row * 256 - source_y).abs()
+    if row_weight <= 0 { continue }
+    for column in 0..grid.frame.width {
+      weight = row_weight * (256 - (column * 256 - source_x).abs())
+      if weight > 0 { found.push(Tap { column, row, weight }) }
+    }
+  }
+
+  found
+}
+
+// Returns the source rows that each output row samples.
+pub fn sampled_rows(grid: Grid, color: Int) -> List<Set<Int>> {
+  List.filled_by(grid.frame.height, y => {
+    var rows = Set<Int>()
+    for x in 0..grid.frame.width { rows.extend(taps(grid, color, x, y).map(tap => tap.row)) }
+    rows
+  })
+}
+
+pub data Timeline { ready_after: List<Int>, peak_rows: [Int; 3] }
+
+// Acts out a frame: after each source row, counts the rows that are still wanted, and then writes
+// every output row that has all it needs.
+pub fn timeline(grid: Grid) -> Timeline {
+  wanted = List.filled_by(3, color => sampled_rows(grid, color))
+  var ready_after = List<Int>(), peak_rows = [0, 0, 0]
+  for newest in 0..grid.frame.height {
+    for color in 0..3 {
+      var still_wanted = Set<Int>()
+      for rows in wanted[color][ready_after.size..] { still_wanted.add_all(rows) }
+      peak_rows[color] = max(peak_rows[color], still_wanted.count(row => row <= newest))
+    }
+
+    for y in ready_after.size..grid.frame.height {
+      if wanted.any(rows => rows[y].any(row => row > newest)) { break }
+      ready_after.push(newest)
+    }
+  }
+
+  Timeline { ready_after, peak_rows }
+}

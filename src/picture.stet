@@ -19,3 +19,10 @@ pub type Coordinate = Int where -max_coordinate <= it <= max_coordinate
 
 pub data Extent { width: Length, height: Length }  // in pixels
 pub data Point { x: Coordinate, y: Coordinate }    // in steps
+
+// A point blends the pixels in these rows and columns. If it's exactly on a row, that's both its
+// top and its bottom, so it doesn't need the next one.
+pub fn Point.top(self) -> Int { @y.floor_div(steps_per_pixel) }
+pub fn Point.bottom(self) -> Int { (@y + steps_per_pixel - 1).floor_div(steps_per_pixel) }
+pub fn Point.left(self) -> Int { @x.floor_div(steps_per_pixel) }
+pub fn Point.right(self) -> Int { (@x + steps_per_pixel - 1).floor_div(steps_per_pixel) }
