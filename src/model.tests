@@ -73,3 +73,14 @@ pub fn timeline(grid: Grid) -> Timeline {
 
   Timeline { ready_after, peak_rows }
 }
+
+// Warps a frame that's all in memory.
+pub fn warp(grid: Grid, frame: [u8]) -> List<u8> {
+  width = grid.frame.width
+  List.filled_by(frame.size, at => {
+    color = at % 3
+    weighted = taps(grid, color, at / 3 % width, at / 3 / width)
+      .sum(tap => tap.weight * frame[(tap.row * width + tap.column) * 3 + color])
+    u8(nearest(weighted, 65_536))
+  })
+}

@@ -13,8 +13,9 @@ pub type Plan {
 }
 
 pub data ColorPlan {
-  last_use: List<Int>,  // for each source row, the last output row that samples it
-  peak_rows: Int,       // the most source rows that have to be held at once
+  last_use: List<Int>,        // for each source row, the last output row that samples it
+  discards: List<List<Int>>,  // for each output row, the source rows whose last use it is
+  peak_rows: Int,             // the most source rows that have to be held at once
 }
 
 pub fn Plan.new(take grid: Grid) -> Plan {
@@ -32,6 +33,13 @@ pub fn Plan.new(take grid: Grid) -> Plan {
 }
 
 pub fn Plan.peak_rows(self, color: Color) -> Int { @colors[Int(color)].peak_rows }
+
+pub fn Plan.is_used(self, color: Color, row: Int) -> Bool {
+  @colors[Int(color)].last_use[row] != unused
+}
+
+// Returns the source rows that can go once output row y has been written.
+pub fn Plan.discards(self, color: Color, y: Int) -> [Int] { @colors[Int(color)].discards[y] }
 
 // How one color's output rows use its source rows.
 data Usage {
@@ -88,5 +96,14 @@ fn color_plan(take last_use: List<Int>, ready_after: [Int]) -> ColorPlan {
     peak_rows = max(peak_rows, last_use[..newest + 1].count(last => last >= y))
   }
 
-  ColorPlan { last_use, peak_rows }
+  ColorPlan { discards: group_by_last_use(last_use), last_use, peak_rows }
+}
+
+fn group_by_last_use(last_use: [Int]) -> List<List<Int>> {
+  var discards = List.filled(last_use.size, List<Int>())
+  for row, last in last_use {
+    if last != unused { discards[last].push(row) }
+  }
+
+  discards
 }

@@ -65,3 +65,9 @@ pub fn file_text(grid: Grid) -> Text {
 
   text
 }
+
+// Returns frames of noise that fit the sample's grid.
+pub fn Sample.frames(self, count: Size) -> List<List<u8>> {
+  var rng = random.new(@seed)
+  List.filled_by(count, _ => rng.bytes(@width * @height * 3))
+}

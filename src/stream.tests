@@ -1,0 +1,41 @@
+import ./grid { Grid }
+import ./model
+import ./samples { Sample }
+
+fn stream_of(grid: Grid) -> Stream { Stream(Plan(grid)) }
+
+fn Stream.push_all(edit self, rows: [u8]) -> List<u8> {
+  var output = List<u8>()
+  for row in rows.chunks(@row_bytes()) { @push(row, warped => output.extend(warped)) }
+  output
+}
+
+test "each streamed frame matches whole-frame processing" (sample: Sample) {
+  grid = sample.grid()
+  var stream = stream_of(grid)
+  for frame in sample.frames(3) { expect stream.push_all(frame) == model.warp(grid, frame) }
+}
+
+test "an identity grid changes nothing" (sample: Sample) {
+  var stream = stream_of(Sample { ..sample, bends: [:identity; 3] }.grid())
+  for frame in sample.frames(2) { expect stream.push_all(frame) == frame }
+}
+
+test "a black frame stays black after a white one" (sample: Sample) {
+  var stream = stream_of(sample.grid())
+  size = stream.row_bytes() * sample.height
+  _ = stream.push_all(List.filled(size, u8(255)))
+  expect stream.buffers.all(buffer => buffer.rows.all(row => row.is_empty()))
+  expect stream.push_all(List.filled(size, u8(0))) == List.filled(size, u8(0))
+}
+
+test "rows come out as early as in the model, and as few are held" (sample: Sample) {
+  expected = model.timeline(sample.grid())
+  var stream = stream_of(sample.grid()), written_after = List<Int>()
+  for row in 0..sample.height {
+    stream.push(List.filled(stream.row_bytes(), u8(7)), _ => written_after.push(row))
+  }
+
+  expect written_after == expected.ready_after
+  expect Color.all.map(color => stream.peak_rows(color)) == expected.peak_rows
+}
