@@ -6,15 +6,19 @@ import ./grid { Grid }
 import ./grid_file
 import ./plan { Plan }
 import ./report
+import ./stream { Stream }
 
 // Bends raw RGB frames row by row, to cancel a lens's distortion.
 type Command =
   | plan(grid: cli.File)  // report how many source rows each color needs
+  // warp a file, or standard input, to standard output
+  | warp(grid: cli.File, frames: cli.FileOrDash?)
 
 Command is cli.Cli
 
 table Problem | exit_code: u8 {
   bad_input   | 2
+  lost_output | 101
 }
 
 type Failure { problem: Problem, message: Text }
@@ -31,6 +35,7 @@ fn main() -> u8 {
 fn run(command: Command) {
   match command {
     :plan(grid) => print_plan(Plan(read_grid(grid)))
+    :warp(grid, frames) => warp(Plan(read_grid(grid)), frames?.path())
   }
 }
 
@@ -41,6 +46,38 @@ fn read_grid(file: cli.File) -> Grid {
 
 fn print_plan(plan: Plan) {
   Console.print(report.peak_buffering(plan.grid.frame, color => plan.peak_rows(color)))
+}
+
+fn warp(take plan: Plan, frames: Path?) {
+  var stream = Stream(plan), rows = 0
+  var input = io.reader_or_stdin(frames) catch e { fail bad_input("{e.unquoted()}") }
+  io.with_stdout(write => {
+    while read_row(edit input, stream) is some(row) {
+      stream.push(row, write)
+      rows += 1
+    }
+  }) catch io.Error(e) {
+    fail Failure { problem: :lost_output, message: "the output is incomplete: {e.unquoted()}" }
+  }
+
+  frame_count = rows / stream.frame().height
+  io.print_error("warped {frame_count.with_noun("frame", "frames")}")
+  io.print_error(report.peak_buffering(stream.frame(), color => stream.peak_rows(color)))
+}
+
+// Returns none at the end of the input, which has to come between two frames.
+fn read_row(edit input: io.Reader, stream: Stream) -> List<u8>? {
+  size = stream.row_bytes()
+  available = input.fill(size) catch e { fail bad_input("{e.unquoted()}") }
+  if available < size {
+    received = stream.rows_read * size + available
+    if received == 0 { return none }
+    fail bad_input("the last frame has only {received} of its {stream.frame().height * size} bytes")
+  }
+
+  row = copy input.buffered()[..size]
+  input.skip(size)
+  row
 }
 
 fn bad_input(message: Str) -> Failure { Failure { problem: :bad_input, message } }

@@ -1,5 +1,7 @@
 // These tests run the real main on a simulated machine.
-import server/scenarios { CommandResult, run_command }
+import server/scenarios { CommandResult, becomes_true, run_command, start_command, write_file }
+import ./model
+import ./samples { Sample, file_text }
 
 // Red stays where it is, green moves up half a row, and blue moves up two rows.
 const shift_grid = """
@@ -20,6 +22,20 @@ const shift_report = """
   58.33% of a 2x4 frame
 
   """
+
+const frame: List<u8> = [
+  10, 20, 30, 11, 21, 31,
+  40, 50, 60, 41, 51, 61,
+  70, 80, 90, 71, 81, 91,
+  100, 110, 120, 101, 111, 121,
+]
+
+const shifted_frame: List<u8> = [
+  10, 35, 90, 11, 36, 91,
+  40, 65, 120, 41, 66, 121,
+  70, 95, 0, 71, 96, 0,
+  100, 55, 0, 101, 56, 0,
+]
 
 fn with_tool(scene: fn()) {
   scenarios.run(
@@ -45,5 +61,72 @@ test "a grid that's missing or malformed is explained" with scenarios {
     expect run_command("plan gone") == failure(2, "gone: no such file or folder")
     expect run_command("plan bad")
       == failure(2, "bad: line 2: expected 'cell WIDTH HEIGHT', with whole numbers from 1 to 32768")
+  })
+}
+
+test "warp reads a file or standard input, and reports its peak" with scenarios {
+  with_tool(() => {
+    write_file("two", frame + frame)
+    expected = CommandResult {
+      stdout: (shifted_frame + shifted_frame).utf8_lossy(),
+      stderr: "warped 2 frames\n{shift_report}",
+    }
+
+    expect run_command("warp shift two") == expected
+    expect run_command("warp shift", input: frame + frame) == expected
+    expect run_command("warp shift -", input: frame + frame) == expected
+    expect run_command("warp shift gone") == failure(2, "gone: no such file or folder")
+  })
+}
+
+test "warp matches the model" (sample: Sample) with scenarios {
+  frames = sample.frames(2)
+  with_tool(() => {
+    write_file("grid", file_text(sample.grid()))
+    write_file("frames", frames[0] + frames[1])
+    process = start_command("warp grid frames")
+    expect process.wait_for_exit(1m) == 0
+    expect process.stdout_bytes() == frames.flat_map(each => model.warp(sample.grid(), each))
+  })
+}
+
+test "a row comes out while its frame is still arriving" with scenarios {
+  with_tool(() => {
+    process = start_command("warp shift")
+    process.type_bytes(frame[..20])
+    expect becomes_true(1s, () => process.stdout_bytes() == shifted_frame[..6])
+
+    process.type_bytes(frame[20..])
+    expect becomes_true(1s, () => process.stdout_bytes() == shifted_frame)
+    process.close_input()
+    expect process.wait_for_exit(1s) == 0
+  })
+}
+
+test "no input gives no output, even if the first rows would be black" with scenarios {
+  with_tool(() => {
+    write_file("black", "frame 1 1\ncell 1 1\n" + "9 9 9 9 9 9\n".repeat(4))
+    outcome = run_command("warp black")
+    expect outcome.exit_code == 0 and outcome.stdout == ""
+    expect outcome.stderr.starts_with("warped 0 frames\n")
+  })
+}
+
+test "a frame that's cut short is an error, after the rows that were ready" with scenarios {
+  (received, written) = each((1, 0), (6, 0), (18, 6), (23, 6))
+  with_tool(() => {
+    expect run_command("warp shift", input: frame + frame[..received]) == CommandResult {
+      ..failure(2, "the last frame has only {received} of its 24 bytes"),
+      stdout: (shifted_frame + shifted_frame[..written]).utf8_lossy(),
+    }
+  })
+}
+
+test "a reader that goes away ends the tool with 141" with scenarios {
+  with_tool(() => {
+    write_file("one", frame)
+    process = start_command("warp shift one")
+    process.close_output()
+    expect process.wait_for_exit(1m) == 141
   })
 }

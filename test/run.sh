@@ -25,6 +25,24 @@ one_cell() {
 }
 
 one_cell '0 2159' '2160 2159' '0 -1' '2160 -1' > flip.grid
+one_cell '0 0' '2160 0' '0 2160' '2160 2160' > identity.grid
+seq 9999999 | head -c $((2 * 2160 * 2160 * 3)) > two.rgb
+
+expect_exit 0 "$PROGRAM" warp identity.grid < two.rgb
+cmp two.rgb out
+expect_text err 'warped 2 frames'
+
+# Turning the frames over changes them, and turning them again brings them back.
+expect_exit 0 "$PROGRAM" warp flip.grid two.rgb
+mv out flipped.rgb
+expect_exit 1 cmp two.rgb flipped.rgb
+expect_exit 0 "$PROGRAM" warp flip.grid flipped.rgb
+cmp two.rgb out
+
+if [ -w /dev/full ]; then
+  expect_exit 101 sh -c '"$PROGRAM" warp identity.grid two.rgb > /dev/full'
+  expect_text err 'the output is incomplete'
+fi
 
 expect_exit 0 "$PROGRAM" plan flip.grid
 expect_text out '100.00% of a 2160x2160 frame'
