@@ -6,19 +6,36 @@ import ./grid { Grid }
 import ./grid_file
 import ./plan { Plan }
 import ./report
+import ./row_limit { RowLimit }
 import ./stream { Stream }
 
 // Bends raw RGB frames row by row, to cancel a lens's distortion.
 type Command =
-  | plan(grid: cli.File)  // report how many source rows each color needs
-  // warp a file, or standard input, to standard output
-  | warp(grid: cli.File, frames: cli.FileOrDash?)
+  | plan(PlanOptions)  // report how many source rows each color needs
+  | warp(WarpOptions)  // write warped frames to standard output, and a report to standard error
+
+data PlanOptions {
+  grid: cli.File,
+  max_rows: RowLimit?,  // refuse a grid that needs more rows: N of each color, or R,G,B
+}
+
+data WarpOptions {
+  grid: cli.File,
+  frames: cli.FileOrDash?,  // raw 8-bit RGB, from standard input if it's left out
+  max_rows: RowLimit?,      // refuse a grid that needs more rows: N of each color, or R,G,B
+}
 
 Command is cli.Cli
+PlanOptions is cli.Cli { grid as "GRID", max_rows as "--max-rows ROWS" }
 
-table Problem | exit_code: u8 {
-  bad_input   | 2
-  lost_output | 101
+WarpOptions is cli.Cli {
+  grid as "GRID", frames as "FRAMES", max_rows as "--max-rows ROWS"
+}
+
+table Problem   | exit_code: u8 {
+  too_many_rows | 1
+  bad_input     | 2
+  lost_output   | 101
 }
 
 type Failure { problem: Problem, message: Text }
@@ -34,9 +51,18 @@ fn main() -> u8 {
 
 fn run(command: Command) {
   match command {
-    :plan(grid) => print_plan(Plan(read_grid(grid)))
-    :warp(grid, frames) => warp(Plan(read_grid(grid)), frames?.path())
+    :plan(options) => print_plan(plan_within(options.grid, options.max_rows))
+    :warp(options) => warp(plan_within(options.grid, options.max_rows), options.frames?.path())
   }
+}
+
+fn plan_within(grid: cli.File, max_rows: RowLimit?) -> Plan {
+  plan = Plan(read_grid(grid))
+  if max_rows is some(limit) {
+    limit.check(plan) catch e { fail Failure { problem: :too_many_rows, message: "{e}" } }
+  }
+
+  plan
 }
 
 fn read_grid(file: cli.File) -> Grid {

@@ -130,3 +130,38 @@ test "a reader that goes away ends the tool with 141" with scenarios {
     expect process.wait_for_exit(1m) == 141
   })
 }
+
+test "a grid that needs too many rows is refused before any output" with scenarios {
+  command = each("plan", "warp")
+  (limit, needs) = each(
+    ("2", "3 of red (limit 2), 3 of green (limit 2)"),
+    ("2,3,1", "3 of red (limit 2)"),
+    ("3,2,1", "3 of green (limit 2)"),
+    ("3,3,0", "1 of blue (limit 0)"),
+  )
+
+  with_tool(() => {
+    expect run_command("{command} shift --max-rows {limit}", input: frame)
+      == failure(1, "the grid needs more rows than allowed: {needs}")
+  })
+}
+
+test "a grid that just fits is accepted" with scenarios {
+  limit = each("3", "3,3,1")
+  with_tool(() => {
+    expect run_command("plan shift --max-rows {limit}") == CommandResult { stdout: shift_report }
+    expect run_command("warp shift --max-rows {limit}", input: frame) == CommandResult {
+      stdout: shifted_frame.utf8_lossy(),
+      stderr: "warped 1 frame\n{shift_report}",
+    }
+  })
+}
+
+test "a malformed limit is a usage error" with scenarios {
+  limit = each("", "-1", "3,3", "3,3,3,3", "3,,3", "many")
+  with_tool(() => {
+    outcome = run_command("warp shift --max-rows={limit}", input: frame)
+    expect outcome.exit_code == 2 and outcome.stdout == ""
+    expect outcome.stderr.contains("must be a number of rows")
+  })
+}
