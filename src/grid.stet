@@ -62,8 +62,10 @@ fn Ramp.new(left: Int, right: Int, cell: Extent) -> Ramp {
 }
 
 fn Ramp.advance(edit self) {
-  remainder = @remainder + @step_remainder
-  carry = Int(remainder >= @area)
-  @value += @step + carry
-  @remainder = remainder - carry * @area
+  @value += @step
+  @remainder += @step_remainder
+  if @remainder >= @area {
+    @value += 1
+    @remainder -= @area
+  }
 }

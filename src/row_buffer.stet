@@ -27,14 +27,22 @@ pub fn RowBuffer.discard(edit self, row: Int) {
   @held -= 1
 }
 
-// Blends the four pixels around a point. It rounds only once, to the nearest, and a half goes up.
+// Returns the source's value at a point.
 pub inline fn RowBuffer.sample(self, point: Point) -> u8 {
-  across = point.x.floor_mod(steps_per_pixel)
-  down = point.y.floor_mod(steps_per_pixel)
-  upper = mix(@pixel(point.left(), point.top()), @pixel(point.right(), point.top()), across)
-  lower = mix(@pixel(point.left(), point.bottom()), @pixel(point.right(), point.bottom()), across)
-  scale = steps_per_pixel * steps_per_pixel
-  u8((mix(upper, lower, down) + scale / 2) / scale)
+  (left, right, top, bottom) = (point.left(), point.right(), point.top(), point.bottom())
+
+  // Most points are clear of the edges, so their pixels needn't be tested one by one.
+  if left >= 0 and right < @width and top >= 0 and bottom < @rows.size {
+    upper = @rows[top]
+    lower = @rows[bottom]
+    return blend(point, [upper[left], upper[right]], [lower[left], lower[right]])
+  }
+
+  blend(
+    point,
+    [@pixel(left, top), @pixel(right, top)],
+    [@pixel(left, bottom), @pixel(right, bottom)],
+  )
 }
 
 // Everything outside the frame is black.
@@ -42,7 +50,16 @@ inline fn RowBuffer.pixel(self, column: Int, row: Int) -> u8 {
   if 0 <= column < @width and 0 <= row < @rows.size { @rows[row][column] } else { 0 }
 }
 
+// Blends the four pixels around a point. It rounds only once, to the nearest, and a half goes up.
+inline fn blend(point: Point, upper: [u8; 2], lower: [u8; 2]) -> u8 {
+  across = point.x & (steps_per_pixel - 1)
+  down = point.y & (steps_per_pixel - 1)
+  scaled = mix(mix(upper[0], upper[1], across), mix(lower[0], lower[1], across), down)
+  scale = steps_per_pixel * steps_per_pixel
+  u8((scaled + scale / 2) / scale)
+}
+
 // Returns the value that's some steps of the way from first to second, times steps_per_pixel.
 inline fn mix(first: Int, second: Int, steps: Int) -> Int {
-  first * (steps_per_pixel - steps) + second * steps
+  first * steps_per_pixel + (second - first) * steps
 }
