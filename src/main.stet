@@ -17,6 +17,7 @@ type Command =
 data PlanOptions {
   grid: cli.File,
   max_rows: RowLimit?,  // refuse a grid that needs more rows: N of each color, or R,G,B
+  schedule: Bool,       // print instead, as CSV, when each row is written and discarded
 }
 
 data WarpOptions {
@@ -51,7 +52,7 @@ fn main() -> u8 {
 
 fn run(command: Command) {
   match command {
-    :plan(options) => print_plan(plan_within(options.grid, options.max_rows))
+    :plan(options) => print_plan(plan_within(options.grid, options.max_rows), options.schedule)
     :warp(options) => warp(plan_within(options.grid, options.max_rows), options.frames?.path())
   }
 }
@@ -70,8 +71,12 @@ fn read_grid(file: cli.File) -> Grid {
   grid_file.parse(text) catch e { fail bad_input("{file.text()}: {e}") }
 }
 
-fn print_plan(plan: Plan) {
-  Console.print(report.peak_buffering(plan.grid.frame, color => plan.peak_rows(color)))
+fn print_plan(plan: Plan, as_schedule: Bool) {
+  if as_schedule {
+    Console.print(report.schedule(plan))
+  } else {
+    Console.print(report.peak_buffering(plan.grid.frame, color => plan.peak_rows(color)))
+  }
 }
 
 fn warp(take plan: Plan, frames: Path?) {

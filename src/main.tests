@@ -56,6 +56,17 @@ test "plan reports each color's peak" with scenarios {
   })
 }
 
+test "the schedule says when each row is written and discarded" with scenarios {
+  header = "output_row,after_source_row,discard_red,discard_green,discard_blue\n"
+  with_tool(() => {
+    expect run_command("plan shift --schedule")
+      == CommandResult { stdout: header + "0,2,0,0,2\n1,3,1,1,3\n2,3,2,2,\n3,3,3,3,\n" }
+
+    write_file("middle", "frame 1 2\ncell 1 2\n" + "0 0.5  0 0  0 1\n".repeat(4))
+    expect run_command("plan middle --schedule").stdout == header + "0,1,,,\n1,1,0 1,0,1\n"
+  })
+}
+
 test "a grid that's missing or malformed is explained" with scenarios {
   with_tool(() => {
     expect run_command("plan gone") == failure(2, "gone: no such file or folder")

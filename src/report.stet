@@ -1,5 +1,6 @@
 // The text that tells a user how much buffering a grid takes.
 import ./picture { Color, Extent, bytes_per_pixel }
+import ./plan { Plan }
 
 pub fn peak_buffering(frame: Extent, peak_rows: fn(Color) -> Int) -> Text {
   var lines: List<Text> = [table_line("color", "peak rows", "bytes")], total = 0
@@ -17,4 +18,17 @@ pub fn peak_buffering(frame: Extent, peak_rows: fn(Color) -> Int) -> Text {
 
 fn table_line(label: Str, rows: Str, bytes: Str) -> Text {
   "{label.pad_end(5)}  {rows.pad_start(9)}  {bytes.pad_start(10)}"
+}
+
+// Returns CSV with a line for each output row. A cell with several rows has spaces between them.
+pub fn schedule(plan: Plan) -> Text {
+  var text = "output_row,after_source_row,discard_red,discard_green,discard_blue"
+  for y, source_row in plan.ready_after {
+    text += "\n{y},{source_row}"
+    for color in Color.all {
+      text += "," + plan.discards(color, y).map(row => "{row}").join(" ")
+    }
+  }
+
+  text
 }
