@@ -1,5 +1,7 @@
 // The coarse grid, which says where in the source each output pixel samples each color.
-import ./picture { Color, Coordinate, Extent, Length, Point }
+import ./picture { Color, Extent, Length, Point }
+import ./ramp { Ramp, value_is_exact }
+import ./whole_frame { Position, source_of }
 
 // The source point of each color, at one corner of a cell.
 pub type Node = [Point; 3]
@@ -12,60 +14,65 @@ pub data Grid { frame: Extent, cell: Extent, nodes: List<Node> }
 // Returns how many nodes it takes for cells to cover one side of a frame.
 pub fn nodes_along(side: Length, cell: Length) -> Int { (side - 1) / cell + 2 }
 
-pub fn Grid.node(self, color: Color, column: Int, row: Int) -> Point {
+fn Grid.node(self, color: Color, column: Int, row: Int) -> Point {
+  require 0 <= column < nodes_along(@frame.width, @cell.width)
+  require 0 <= row < nodes_along(@frame.height, @cell.height)
+  claim is_at(result, whole_frame.node(self, color, column, row))
+
   @nodes[row * nodes_along(@frame.width, @cell.width) + column][Int(color)]
+}
+
+pub spec fn is_at(point: Point, position: Position) -> Bool {
+  point.x == position.x and point.y == position.y
 }
 
 // Returns the source point of each pixel in output row y.
 pub fn Grid.row_points(self, color: Color, y: Int) -> List<Point> {
   require 0 <= y < @frame.height
+  claim result.size == @frame.width
+  claim every x, point in result { is_at(point, source_of(self, color, x, y)) }
 
-  row = y / @cell.height
-  down = y % @cell.height
-  up = @cell.height - down
   var points = List.filled(@frame.width, Point { x: 0, y: 0 })
   for column in 0..nodes_along(@frame.width, @cell.width) - 1 {
-    top_left = @node(color, column, row)
-    top_right = @node(color, column + 1, row)
-    bottom_left = @node(color, column, row + 1)
-    bottom_right = @node(color, column + 1, row + 1)
-    var xs =
-      Ramp(top_left.x * up + bottom_left.x * down, top_right.x * up + bottom_right.x * down, @cell)
-    var ys =
-      Ramp(top_left.y * up + bottom_left.y * down, top_right.y * up + bottom_right.y * down, @cell)
-    start = column * @cell.width
-    for x in start..min(start + @cell.width, @frame.width) {
-      points[x] = Point { x: xs.value, y: ys.value }
-      xs.advance()
-      ys.advance()
+    invariant every x, point in points {
+      if x < column * @cell.width { is_at(point, source_of(self, color, x, y)) }
     }
+
+    start = column * @cell.width
+    @fill_cell(edit points[start..min(start + @cell.width, @frame.width)], color, column, y)
   }
 
   points
 }
 
-// Walks one coordinate across a cell. Carrying the remainder keeps it exact without a division for
-// each pixel.
-type Ramp { value: Int, remainder: Int, step: Int, step_remainder: Int, area: Int }
-
-// left and right are the coordinate at the cell's two sides, times the cell's height.
-fn Ramp.new(left: Int, right: Int, cell: Extent) -> Ramp {
-  area = cell.width * cell.height
-  start = left * cell.width + area / 2  // Adding half makes it round to the nearest step.
-  Ramp {
-    value: start.floor_div(area),
-    remainder: start.floor_mod(area),
-    step: (right - left).floor_div(area),
-    step_remainder: (right - left).floor_mod(area),
-    area,
+// Fills in the part of output row y that crosses one column of cells.
+fn Grid.fill_cell(self, edit points: [Point], color: Color, column: Int, y: Int) {
+  require 0 <= column < nodes_along(@frame.width, @cell.width) - 1
+  require 0 <= y < @frame.height, points.size <= @cell.width
+  claim every across, point in points {
+    is_at(point, source_of(self, color, column * @cell.width + across, y))
   }
-}
 
-fn Ramp.advance(edit self) {
-  @value += @step
-  @remainder += @step_remainder
-  if @remainder >= @area {
-    @value += 1
-    @remainder -= @area
+  (row, down) = (y / @cell.height, y % @cell.height)
+  top_left = @node(color, column, row)
+  top_right = @node(color, column + 1, row)
+  bottom_left = @node(color, column, row + 1)
+  bottom_right = @node(color, column + 1, row + 1)
+  var xs = Ramp(top_left.x, top_right.x, bottom_left.x, bottom_right.x, @cell, down)
+  var ys = Ramp(top_left.y, top_right.y, bottom_left.y, bottom_right.y, @cell, down)
+  spec first_x = xs
+  spec first_y = ys
+  for across in 0..points.size {
+    invariant xs.is_after(first_x, across) and ys.is_after(first_y, across)
+    invariant every done in 0..across {
+      is_at(points[done], source_of(self, color, column * @cell.width + done, y))
+    }
+
+    proof index_splits(column, across, @cell.width)
+    proof value_is_exact(xs, first_x, across)
+    proof value_is_exact(ys, first_y, across)
+    points[across] = Point { x: xs.value, y: ys.value }
+    xs.advance()
+    ys.advance()
   }
 }
