@@ -1,7 +1,7 @@
 // The coarse grid, which says where in the source each output pixel samples each color.
 import ./picture { Color, Extent, Length, Point }
 import ./ramp { Ramp, value_is_exact }
-import ./whole_frame { Position, source_of }
+import ./whole_frame { position_of, source_of }
 
 // The source point of each color, at one corner of a cell.
 pub type Node = [Point; 3]
@@ -17,25 +17,21 @@ pub fn nodes_along(side: Length, cell: Length) -> Int { (side - 1) / cell + 2 }
 fn Grid.node(self, color: Color, column: Int, row: Int) -> Point {
   require 0 <= column < nodes_along(@frame.width, @cell.width)
   require 0 <= row < nodes_along(@frame.height, @cell.height)
-  claim is_at(result, whole_frame.node(self, color, column, row))
+  claim position_of(result) == whole_frame.node(self, color, column, row)
 
   @nodes[row * nodes_along(@frame.width, @cell.width) + column][Int(color)]
-}
-
-pub spec fn is_at(point: Point, position: Position) -> Bool {
-  point.x == position.x and point.y == position.y
 }
 
 // Returns the source point of each pixel in output row y.
 pub fn Grid.row_points(self, color: Color, y: Int) -> List<Point> {
   require 0 <= y < @frame.height
   claim result.size == @frame.width
-  claim every x, point in result { is_at(point, source_of(self, color, x, y)) }
+  claim every x, point in result { position_of(point) == source_of(self, color, x, y) }
 
   var points = List.filled(@frame.width, Point { x: 0, y: 0 })
   for column in 0..nodes_along(@frame.width, @cell.width) - 1 {
     invariant every x, point in points {
-      if x < column * @cell.width { is_at(point, source_of(self, color, x, y)) }
+      if x < column * @cell.width { position_of(point) == source_of(self, color, x, y) }
     }
 
     start = column * @cell.width
@@ -50,7 +46,7 @@ fn Grid.fill_cell(self, edit points: [Point], color: Color, column: Int, y: Int)
   require 0 <= column < nodes_along(@frame.width, @cell.width) - 1
   require 0 <= y < @frame.height, points.size <= @cell.width
   claim every across, point in points {
-    is_at(point, source_of(self, color, column * @cell.width + across, y))
+    position_of(point) == source_of(self, color, column * @cell.width + across, y)
   }
 
   (row, down) = (y / @cell.height, y % @cell.height)
@@ -65,7 +61,7 @@ fn Grid.fill_cell(self, edit points: [Point], color: Color, column: Int, y: Int)
   for across in 0..points.size {
     invariant xs.is_after(first_x, across) and ys.is_after(first_y, across)
     invariant every done in 0..across {
-      is_at(points[done], source_of(self, color, column * @cell.width + done, y))
+      position_of(points[done]) == source_of(self, color, column * @cell.width + done, y)
     }
 
     proof index_splits(column, across, @cell.width)

@@ -2,6 +2,7 @@
 // discarded.
 import ./grid { Grid }
 import ./picture { Color, Length, Point }
+import ./whole_frame { position_of, samples_row, touches_row }
 
 // The last use of a source row that nothing samples. It comes before every output row.
 const unused = -1
@@ -11,6 +12,9 @@ pub type Plan {
   pub readonly ready_after: List<Int>,  // for each output row, the source row that it waits for
   pub readonly colors: [ColorPlan; 3],
 }
+  claim are_earliest_writes(@ready_after, @grid)
+  claim every color: Color { are_last_uses(@colors[Int(color)].last_use, @grid, color) }
+  claim every color: Color { @colors[Int(color)].is_consistent(@ready_after) }
 
 pub data ColorPlan {
   last_use: List<Int>,        // for each source row, the last output row that samples it
@@ -18,11 +22,68 @@ pub data ColorPlan {
   peak_rows: Int,             // the most source rows that have to be held at once
 }
 
+// Each output row waits for every source row that it samples, and for nothing else but its turn.
+pub spec fn are_earliest_writes(ready_after: [Int], grid: Grid) -> Bool {
+  ready_after.size == grid.frame.height and every y, newest in ready_after {
+    previous = if y == 0 { 0 } else { ready_after[y - 1] }
+    0 <= previous <= newest < grid.frame.height
+      and (every color: Color { samples_nothing_past(newest, grid, color, y) })
+      and (newest == previous or any color: Color { samples_row(grid, color, y, newest) })
+  }
+}
+
+pub spec fn samples_nothing_past(deepest: Int, grid: Grid, color: Color, y: Int) -> Bool {
+  every row in 0..grid.frame.height {
+    if samples_row(grid, color, y, row) { row <= deepest }
+  }
+}
+
+// Each source row is sampled at its last use, and never after it.
+pub spec fn are_last_uses(last_use: [Int], grid: Grid, color: Color) -> Bool {
+  are_last_uses_before(grid.frame.height, last_use, grid, color)
+}
+
+spec fn are_last_uses_before(end: Int, last_use: [Int], grid: Grid, color: Color) -> Bool {
+  last_use.size == grid.frame.height and every row, last in last_use {
+    unused <= last < end
+      and (last == unused or samples_row(grid, color, last, row))
+      and every y in 0..end {
+        if samples_row(grid, color, y, row) { y <= last }
+      }
+  }
+}
+
+// The discards and the peak are the ones that follow from the last uses.
+pub spec fn ColorPlan.is_consistent(self, ready_after: [Int]) -> Bool {
+  are_grouped(@discards, @last_use, @last_use.size)
+    and (every y, newest in ready_after { rows_wanted(@last_use, newest + 1, y) <= @peak_rows })
+    and any y, newest in ready_after { rows_wanted(@last_use, newest + 1, y) == @peak_rows }
+}
+
+// How many of the source rows that have been read are still to be used, once some output rows are
+// written.
+pub spec fn rows_wanted(last_use: [Int], rows_read: Int, rows_written: Int) -> Int {
+  last_use[..rows_read.clamp(0, last_use.size)].count(last => last >= rows_written)
+}
+
+// Each source row before the end is listed once, under its last use.
+pub spec fn are_grouped(discards: [List<Int>], last_use: [Int], end: Int) -> Bool {
+  end <= last_use.size and discards.size == last_use.size and every y, rows in discards {
+    rows == range_list(0, end).filter(row => last_use.get(row) == y)
+  }
+}
+
 pub fn Plan.new(take grid: Grid) -> Plan {
   red = scan(grid, :red)
   green = scan(grid, :green)
   blue = scan(grid, :blue)
   ready_after = waits(red.deepest_row, green.deepest_row, blue.deepest_row)
+  prove every y, newest in ready_after {
+    every color: Color { samples_nothing_past(newest, grid, color, y) }
+  } by {
+    cases color
+  }
+
   colors = [
     color_plan(red.last_use, ready_after),
     color_plan(green.last_use, ready_after),
@@ -50,16 +111,50 @@ data Usage {
 // This visits every pixel. A bound from the cells' corners would be quicker, but it would count
 // rows that are skipped, and those of points that lie beside the frame.
 fn scan(grid: Grid, color: Color) -> Usage {
+  claim are_last_uses(result.last_use, grid, color)
+  claim result.deepest_row.size == grid.frame.height
+    and are_deepest(result.deepest_row, grid, color)
+
   var deepest_row = List<Int>(), last_use = List.filled(grid.frame.height, unused)
   for y in 0..grid.frame.height {
-    deepest_row.push(mark_uses(edit last_use, grid.row_points(color, y), grid.frame.width, y))
+    invariant are_last_uses_before(y, last_use, grid, color)
+    invariant deepest_row.size == y and are_deepest(deepest_row, grid, color)
+
+    points = grid.row_points(color, y)
+    prove every row in 0..grid.frame.height {
+      samples_row(grid, color, y, row) == any_touches(points, grid.frame.width, row)
+    }
+
+    deepest_row.push(mark_uses(edit last_use, points, grid.frame.width, y))
   }
 
   Usage { deepest_row, last_use }
 }
 
+spec fn are_deepest(deepest_row: [Int], grid: Grid, color: Color) -> Bool {
+  every y, deepest in deepest_row {
+    deepest < grid.frame.height
+      and (deepest == unused or samples_row(grid, color, y, deepest))
+      and samples_nothing_past(deepest, grid, color, y)
+  }
+}
+
+spec fn any_touches(points: [Point], width: Int, row: Int) -> Bool {
+  any point in points { touches_row(position_of(point), width, row) }
+}
+
 // Records that output row y uses the source rows that its points sample, and returns the last one.
 fn mark_uses(edit last_use: [Int], points: [Point], width: Length, y: Int) -> Int {
+  claim every row, last in last_use {
+    if any_touches(points, width, row) {
+      last == y and row <= result
+    } else {
+      last == (old last_use)[row]
+    }
+  }
+
+  claim result == unused or (0 <= result < last_use.size and any_touches(points, width, result))
+
   var deepest = unused
   for point in points {
     if point.right() < 0 or point.left() >= width { continue }
@@ -78,6 +173,10 @@ fn mark_uses(edit last_use: [Int], points: [Point], width: Length, y: Int) -> In
 // Even a black row waits for source row 0, since until then there may be no frame at all.
 fn waits(red: [Int], green: [Int], blue: [Int]) -> List<Int> {
   require green.size == red.size, blue.size == red.size
+  claim result.size == red.size
+  claim every y, newest in result {
+    newest == max(max(if y == 0 { 0 } else { result[y - 1] }, red[y]), max(green[y], blue[y]))
+  }
 
   var ready_after = List<Int>(), deepest = 0
   for y in 0..red.size {
@@ -91,17 +190,38 @@ fn waits(red: [Int], green: [Int], blue: [Int]) -> List<Int> {
 // A buffer is fullest just before a row is written, when it has each row that has arrived and is
 // still to be used.
 fn color_plan(take last_use: List<Int>, ready_after: [Int]) -> ColorPlan {
+  proved require ready_after.size > 0, every newest in ready_after { 0 <= newest < last_use.size }
+  proved require every last in last_use { unused <= last < last_use.size }
+  claim result.last_use == old last_use and result.is_consistent(ready_after)
+
   var peak_rows = 0
+  spec var peak_at = 0
   for y, newest in ready_after {
-    peak_rows = max(peak_rows, last_use[..newest + 1].count(last => last >= y))
+    invariant every done in 0..y {
+      rows_wanted(last_use, ready_after[done] + 1, done) <= peak_rows
+    }
+
+    invariant 0 <= peak_at < ready_after.size
+    invariant peak_rows
+      == if y == 0 { 0 } else { rows_wanted(last_use, ready_after[peak_at] + 1, peak_at) }
+
+    held = last_use[..newest + 1].count(last => last >= y)
+    prove held == rows_wanted(last_use, newest + 1, y)
+    spec peak_at = if held >= peak_rows { y } else { peak_at }
+    peak_rows = max(peak_rows, held)
   }
 
   ColorPlan { discards: group_by_last_use(last_use), last_use, peak_rows }
 }
 
 fn group_by_last_use(last_use: [Int]) -> List<List<Int>> {
+  proved require every last in last_use { unused <= last < last_use.size }
+  claim are_grouped(result, last_use, last_use.size)
+
   var discards = List.filled(last_use.size, List<Int>())
   for row, last in last_use {
+    invariant are_grouped(discards, last_use, row)
+
     if last != unused { discards[last].push(row) }
   }
 

@@ -1,9 +1,11 @@
 // The definition of a warp, for a frame that's all in memory. It never runs: the other modules
 // claim to agree with it. So that it can't share their mistakes, it uses none of their functions.
 import ./grid { Grid }
-import ./picture { Color, Extent }
+import ./picture { Color, Extent, Point }
 
 pub spec data Position { x: Int, y: Int }  // in 256ths of a pixel
+
+pub spec fn position_of(point: Point) -> Position { Position { x: point.x, y: point.y } }
 
 // Where the output pixel (x, y) samples a color.
 pub spec fn source_of(grid: Grid, color: Color, x: Int, y: Int) -> Position {
@@ -24,7 +26,7 @@ pub spec fn source_of(grid: Grid, color: Color, x: Int, y: Int) -> Position {
 pub spec fn node(grid: Grid, color: Color, column: Int, row: Int) -> Position {
   columns = (grid.frame.width - 1) / grid.cell.width + 2
   points = grid.nodes.get(row * columns + column) else return Position { x: 0, y: 0 }
-  Position { x: points[Int(color)].x, y: points[Int(color)].y }
+  position_of(points[Int(color)])
 }
 
 // The value inside a box, given those at its corners. It's rounded to the nearest, and a half goes
@@ -42,4 +44,18 @@ pub spec fn bilinear(
   right = top_right * (box.height - down) + bottom_right * down
   area = box.width * box.height
   (left * (box.width - across) + right * across + area / 2).floor_div(area)
+}
+
+// Whether a source row has a share in the value at a position.
+pub spec fn touches_row(position: Position, width: Int, row: Int) -> Bool {
+  -256 < position.x < width * 256 and (position.y - row * 256).abs() < 256
+}
+
+// Whether a source row has a share in one color of output row y.
+pub spec fn samples_row(grid: Grid, color: Color, y: Int, row: Int) -> Bool {
+  opaque
+
+  0 <= y < grid.frame.height and 0 <= row < grid.frame.height and any x in 0..grid.frame.width {
+    touches_row(source_of(grid, color, x, y), grid.frame.width, row)
+  }
 }
