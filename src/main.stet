@@ -4,6 +4,7 @@ import io
 import system
 import ./grid { Grid }
 import ./grid_file
+import ./picture { Extent, bytes_per_pixel }
 import ./plan { Plan }
 import ./report
 import ./row_limit { RowLimit }
@@ -80,30 +81,32 @@ fn print_plan(plan: Plan, as_schedule: Bool) {
 }
 
 fn warp(take plan: Plan, frames: Path?) {
+  frame = plan.grid.frame
   var stream = Stream(plan), rows = 0
   var input = io.reader_or_stdin(frames) catch e { fail bad_input("{e.unquoted()}") }
   io.with_stdout(write => {
-    while read_row(edit input, stream) is some(row) {
-      stream.push(row, write)
+    while read_row(edit input, frame, rows) is some(row) {
+      stream.push(row)
+      while stream.pull() is some(warped) { write(warped) }
       rows += 1
     }
   }) catch io.Error(e) {
     fail Failure { problem: :lost_output, message: "the output is incomplete: {e.unquoted()}" }
   }
 
-  frame_count = rows / stream.frame().height
+  frame_count = rows / frame.height
   io.print_error("warped {frame_count.with_noun("frame", "frames")}")
-  io.print_error(report.peak_buffering(stream.frame(), color => stream.peak_rows(color)))
+  io.print_error(report.peak_buffering(frame, color => stream.peak_rows(color)))
 }
 
 // Returns none at the end of the input, which has to come between two frames.
-fn read_row(edit input: io.Reader, stream: Stream) -> List<u8>? {
-  size = stream.row_bytes()
+fn read_row(edit input: io.Reader, frame: Extent, rows_before: Int) -> List<u8>? {
+  size = frame.width * bytes_per_pixel
   available = input.fill(size) catch e { fail bad_input("{e.unquoted()}") }
   if available < size {
-    received = stream.rows_read * size + available
+    received = rows_before % frame.height * size + available
     if received == 0 { return none }
-    fail bad_input("the last frame has only {received} of its {stream.frame().height * size} bytes")
+    fail bad_input("the last frame has only {received} of its {frame.height * size} bytes")
   }
 
   row = copy input.buffered()[..size]

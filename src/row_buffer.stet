@@ -1,30 +1,32 @@
 // The source rows of one color that are in memory, and the interpolation between their pixels.
-import ./picture { Extent, Length, Point, steps_per_pixel }
+import ./picture { Color, Extent, Length, Point, bytes_per_pixel, steps_per_pixel }
 
 pub type RowBuffer {
+  pub readonly color: Color,
   pub readonly width: Length,
   pub readonly rows: List<List<u8>>,  // by source row, and empty unless that row is held
   pub readonly held: Int = 0,
   pub readonly peak_held: Int = 0,
 }
 
-pub fn RowBuffer.new(frame: Extent) -> RowBuffer {
-  RowBuffer { width: frame.width, rows: List.filled(frame.height, List<u8>()) }
+pub fn RowBuffer.new(frame: Extent, color: Color) -> RowBuffer {
+  RowBuffer { color, width: frame.width, rows: List.filled(frame.height, List<u8>()) }
 }
 
-pub fn RowBuffer.keep(edit self, row: Int, take pixels: List<u8>) {
-  require 0 <= row < @rows.size, @rows[row].is_empty(), pixels.size == @width
+// Keeps this buffer's color of a source row.
+pub fn RowBuffer.keep(edit self, row: Int, raw_row: [u8]) {
+  require 0 <= row < @rows.size, @rows[row].is_empty(), raw_row.size == @width * bytes_per_pixel
 
-  @rows[row] = pixels
+  @rows[row] = List.filled_by(@width, x => raw_row[x * bytes_per_pixel + Int(@color)])
   @held += 1
   @peak_held = max(@peak_held, @held)
 }
 
-pub fn RowBuffer.discard(edit self, row: Int) {
-  require 0 <= row < @rows.size, not @rows[row].is_empty()
-
-  @rows[row] = []
-  @held -= 1
+pub fn RowBuffer.discard(edit self, old_rows: [Int]) {
+  for row in old_rows {
+    @rows[row] = []
+    @held -= 1
+  }
 }
 
 // Returns the source's value at a point.

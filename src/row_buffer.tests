@@ -1,9 +1,9 @@
 import ./samples { extent, pixel }
 
 fn two_by_two() -> RowBuffer {
-  var buffer = RowBuffer(extent(2, 2))
-  buffer.keep(0, [10, 21])
-  buffer.keep(1, [100, 255])
+  var buffer = RowBuffer(extent(2, 2), :green)
+  buffer.keep(0, [9, 10, 9, 9, 21, 9])
+  buffer.keep(1, [9, 100, 9, 9, 255, 9])
   buffer
 }
 
@@ -23,14 +23,13 @@ test "the picture fades to black within a pixel of its edge" {
 
 test "a point that's exactly on a row doesn't need its neighbor" {
   var buffer = two_by_two()
-  buffer.discard(1)
+  buffer.discard([1])
   expect buffer.sample(pixel(1, 0)) == 21
 }
 
 test "the peak outlasts the rows" {
   var buffer = two_by_two()
-  buffer.discard(0)
-  buffer.discard(1)
-  buffer.keep(0, [1, 2])
+  buffer.discard([0, 1])
+  buffer.keep(0, [9, 1, 9, 9, 2, 9])
   expect buffer.held == 1 and buffer.peak_held == 2
 }

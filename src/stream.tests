@@ -6,7 +6,11 @@ fn stream_of(grid: Grid) -> Stream { Stream(Plan(grid)) }
 
 fn Stream.push_all(edit self, rows: [u8]) -> List<u8> {
   var output = List<u8>()
-  for row in rows.chunks(@row_bytes()) { @push(row, warped => output.extend(warped)) }
+  for row in rows.chunks(@row_bytes()) {
+    @push(row)
+    while @pull() is some(warped) { output.extend(warped) }
+  }
+
   output
 }
 
@@ -33,7 +37,8 @@ test "rows come out as early as in the model, and as few are held" (sample: Samp
   expected = model.timeline(sample.grid())
   var stream = stream_of(sample.grid()), written_after = List<Int>()
   for row in 0..sample.height {
-    stream.push(List.filled(stream.row_bytes(), u8(7)), _ => written_after.push(row))
+    stream.push(List.filled(stream.row_bytes(), u8(7)))
+    while stream.pull() is not none { written_after.push(row) }
   }
 
   expect written_after == expected.ready_after
