@@ -95,6 +95,10 @@ pub fn Plan.new(take grid: Grid) -> Plan {
 
 pub fn Plan.peak_rows(self, color: Color) -> Int { @colors[Int(color)].peak_rows }
 
+pub spec fn Plan.last_use(self, color: Color, row: Int) -> Int {
+  @colors[Int(color)].last_use.get(row) else unused
+}
+
 pub fn Plan.is_used(self, color: Color, row: Int) -> Bool {
   @colors[Int(color)].last_use[row] != unused
 }

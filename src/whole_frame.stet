@@ -3,6 +3,56 @@
 import ./grid { Grid }
 import ./picture { Color, Extent, Point }
 
+// Whether these raw rows make one frame of the grid's size.
+pub spec fn is_frame(frame: [List<u8>], grid: Grid) -> Bool {
+  frame.size == grid.frame.height
+    and every raw_row in frame { raw_row.size == 3 * grid.frame.width }
+}
+
+// Whether output is row y of the warped frame.
+pub spec fn is_warped_row(output: [u8], grid: Grid, frame: [List<u8>], y: Int) -> Bool {
+  output.size == 3 * grid.frame.width and every color: Color {
+    every x in 0..grid.frame.width {
+      output[3 * x + Int(color)] == value_at(plane_of(frame, color), source_of(grid, color, x, y))
+    }
+  }
+}
+
+// A plane is one color of a frame.
+pub spec fn plane_of(frame: [List<u8>], color: Color) -> [List<u8>] {
+  frame.map(raw_row => color_of(raw_row, color))
+}
+
+pub spec fn color_of(raw_row: [u8], color: Color) -> List<u8> {
+  opaque
+
+  claim result.size == raw_row.size / 3
+  claim every x, value in result { value == raw_row[3 * x + Int(color)] }
+
+  range_list(0, raw_row.size / 3).map(x => raw_row[3 * x + Int(color)])
+}
+
+pub spec fn value_at(plane: [List<u8>], position: Position) -> Int {
+  opaque
+
+  (column, across) = (position.x.floor_div(256), position.x.floor_mod(256))
+  (row, down) = (position.y.floor_div(256), position.y.floor_mod(256))
+  bilinear(
+    pixel_at(plane, column, row),
+    pixel_at(plane, column + 1, row),
+    pixel_at(plane, column, row + 1),
+    pixel_at(plane, column + 1, row + 1),
+    Extent { width: 256, height: 256 },
+    across,
+    down,
+  )
+}
+
+// Everything outside the plane is black.
+pub spec fn pixel_at(plane: [List<u8>], column: Int, row: Int) -> Int {
+  if 0 <= row < plane.size and 0 <= column < plane[row].size { plane[row][column] } else { 0 }
+}
+
 pub spec data Position { x: Int, y: Int }  // in 256ths of a pixel
 
 pub spec fn position_of(point: Point) -> Position { Position { x: point.x, y: point.y } }

@@ -1,0 +1,157 @@
+// Why each of a stream's steps keeps its buffers on the plan.
+part of stream
+
+spec fn has_stored(buffer: RowBuffer, before: Stream, color: Color, raw_row: [u8]) -> Bool {
+  holds_wanted_rows(buffer, before.plan, color, before.received + [raw_row], before.rows_written)
+    and buffer.peak_held <= before.plan.peak_rows(color)
+}
+
+spec fn has_discarded(buffer: RowBuffer, before: Stream, color: Color) -> Bool {
+  holds_wanted_rows(buffer, before.plan, color, before.received, before.rows_written + 1)
+    and buffer.peak_held <= before.plan.peak_rows(color)
+}
+
+proof fn storing_follows_the_plan(buffer: RowBuffer, before: Stream, color: Color, raw_row: [u8]) {
+  spec earlier = before.buffers[Int(color)]
+  spec row = before.rows_read
+
+  require raw_row.size == before.row_bytes(),
+    row < before.frame().height,
+    not before.has_ready_row()
+  require buffer.color == color, buffer.width == earlier.width
+  require buffer.peak_held == max(earlier.peak_held, buffer.held)
+  require buffer.rows
+    == if before.plan.last_use(color, row) >= 0 {
+      earlier.rows.with_item_at(row, color_of(raw_row, color))
+    } else {
+      earlier.rows
+    }
+
+  claim has_stored(buffer, before, color, raw_row)
+
+  arrives_before_last_use(before.plan, color, row)
+  prove holds_wanted_rows(
+    buffer,
+    before.plan,
+    color,
+    before.received + [raw_row],
+    before.rows_written,
+  )
+  wanted_rows_fit(buffer, before.plan, color, before.received + [raw_row], before.rows_written)
+}
+
+proof fn arrives_before_last_use(plan: Plan, color: Color, row: Int) {
+  require 0 <= row < plan.grid.frame.height
+  claim plan.last_use(color, row) < plan.grid.frame.height
+  claim if plan.last_use(color, row) >= 0 { row <= plan.ready_after[plan.last_use(color, row)] }
+}
+
+proof fn wanted_rows_fit(
+  buffer: RowBuffer,
+  plan: Plan,
+  color: Color,
+  received: [List<u8>],
+  y: Int,
+) {
+  require holds_wanted_rows(buffer, plan, color, received, y), 0 <= y <= plan.grid.frame.height
+  require y == plan.grid.frame.height or received.size <= plan.ready_after[y] + 1
+  claim buffer.held <= plan.peak_rows(color)
+
+  last_use = plan.colors[Int(color)].last_use
+  end = if y < plan.grid.frame.height { plan.ready_after[y] + 1 } else { 0 }
+  held_rows_are_counted(buffer.rows, last_use, end, y)
+}
+
+proof fn held_rows_are_counted(rows: [List<u8>], last_use: [Int], end: Int, y: Int) {
+  require rows.size <= last_use.size, 0 <= end
+  require every row, pixels in rows { pixels.is_empty() or (row < end and last_use[row] >= y) }
+  claim rows.count(pixels => not pixels.is_empty()) <= rows_wanted(last_use, min(end, rows.size), y)
+
+  if rows.size > 0 {
+    held_rows_are_counted(rows[..rows.size - 1], last_use, end, y)
+  }
+}
+
+proof fn sampled_rows_are_held(stream: Stream, color: Color, x: Int) {
+  require stream.has_ready_row(), 0 <= x < stream.frame().width
+
+  spec position = source_of(stream.plan.grid, color, x, stream.rows_written)
+  claim every row in 0..stream.frame().height {
+    if touches_row(position, stream.frame().width, row) { stream.buffers[Int(color)].has(row) }
+  } by {
+    prove samples_row(stream.plan.grid, color, stream.rows_written, row)
+    prove samples_nothing_past(
+      stream.plan.ready_after[stream.rows_written],
+      stream.plan.grid,
+      color,
+      stream.rows_written,
+    )
+    prove stream.plan.last_use(color, row) >= stream.rows_written
+  }
+}
+
+proof fn buffer_stands_for_the_frame(stream: Stream, color: Color, x: Int, frame: [List<u8>]) {
+  require stream.has_ready_row(), 0 <= x < stream.frame().width, stream.may_be_reading(frame)
+
+  spec position = source_of(stream.plan.grid, color, x, stream.rows_written)
+  claim value_at(stream.buffers[Int(color)].rows, position)
+    == value_at(plane_of(frame, color), position)
+
+  sampled_rows_are_held(stream, color, x)
+  only_touched_rows_matter(
+    stream.buffers[Int(color)].rows,
+    plane_of(frame, color),
+    stream.frame().width,
+    position,
+  )
+}
+
+proof fn only_touched_rows_matter(
+  held: [List<u8>],
+  plane: [List<u8>],
+  width: Int,
+  position: Position,
+) {
+  require held.size == plane.size
+  require every row in 0..plane.size { held[row].size <= width and plane[row].size <= width }
+  require every row in 0..plane.size {
+    if touches_row(position, width, row) { held[row] == plane[row] }
+  }
+
+  claim value_at(held, position) == value_at(plane, position)
+}
+
+proof fn discards_are_held(stream: Stream, color: Color) {
+  require stream.has_ready_row()
+
+  spec rows = stream.plan.colors[Int(color)].discards[stream.rows_written]
+  claim every row in 0..stream.frame().height {
+    rows.has(row) == (stream.plan.last_use(color, row) == stream.rows_written)
+  }
+
+  claim every at, row in rows {
+    stream.buffers[Int(color)].has(row) and not rows[..at].has(row)
+  }
+
+  last_use = stream.plan.colors[Int(color)].last_use
+  group_is_rising(rows, last_use, stream.rows_written, last_use.size)
+  prove every row in rows { stream.buffers[Int(color)].has(row) } by {
+    arrives_before_last_use(stream.plan, color, row)
+  }
+}
+
+proof fn group_is_rising(rows: [Int], last_use: [Int], y: Int, end: Int) {
+  require end >= 0, rows == range_list(0, end).filter(row => last_use.get(row) == y)
+  claim every row in rows { 0 <= row < end }
+  claim every at in 0..rows.size {
+    every earlier in 0..at { rows[earlier] < rows[at] }
+  }
+
+  decreases end
+
+  if end > 0 {
+    shorter = range_list(0, end - 1).filter(row => last_use.get(row) == y)
+    group_is_rising(shorter, last_use, y, end - 1)
+    prove rows == shorter or rows == shorter + [end - 1]
+  }
+}
