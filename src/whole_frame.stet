@@ -1,5 +1,7 @@
 // The definition of a warp, for a frame that's all in memory. It never runs: the other modules
 // claim to agree with it. So that it can't share their mistakes, it uses none of their functions.
+part proofs/whole_frame
+
 import ./grid { Grid }
 import ./picture { Color, Extent, Point }
 
@@ -107,5 +109,30 @@ pub spec fn samples_row(grid: Grid, color: Color, y: Int, row: Int) -> Bool {
 
   0 <= y < grid.frame.height and 0 <= row < grid.frame.height and any x in 0..grid.frame.width {
     touches_row(source_of(grid, color, x, y), grid.frame.width, row)
+  }
+}
+
+// Whether each node samples its own pixel, for every color.
+pub spec fn is_identity(grid: Grid) -> Bool {
+  every color: Color {
+    every row in 0..=(grid.frame.height - 1) / grid.cell.height + 1 {
+      every column in 0..=(grid.frame.width - 1) / grid.cell.width + 1 {
+        node(grid, color, column, row)
+          == Position { x: 256 * column * grid.cell.width, y: 256 * row * grid.cell.height }
+      }
+    }
+  }
+}
+
+pub proof fn identity_changes_nothing(output: [u8], grid: Grid, frame: [List<u8>], y: Int) {
+  require is_identity(grid), is_frame(frame, grid), 0 <= y < grid.frame.height
+  require is_warped_row(output, grid, frame, y)
+  claim output == frame[y]
+
+  prove every at in 0..output.size { output[at] == frame[y][at] } by {
+    color: Color = if at % 3 == 0 { :red } else if at % 3 == 1 { :green } else { :blue }
+    identity_samples_in_place(grid, color, at / 3, y)
+    whole_pixel_is_unblended(plane_of(frame, color), at / 3, y)
+    prove at == 3 * (at / 3) + Int(color)
   }
 }
