@@ -4,7 +4,7 @@ import io
 import system
 import ./grid { Grid }
 import ./grid_file
-import ./picture { Extent, bytes_per_pixel }
+import ./picture { Color, Extent, bytes_per_pixel }
 import ./plan { Plan }
 import ./report
 import ./row_limit { RowLimit }
@@ -52,13 +52,25 @@ fn main() -> u8 {
 }
 
 fn run(command: Command) {
+  // Nothing goes to standard output unless the plan is within the limit that the user gave.
+  claim never uses Stdout except [print_plan, warp]
+  claim before print_plan(plan, _) { command is :plan(options) and fits(plan, options.max_rows) }
+  claim before warp(plan, _) { command is :warp(options) and fits(plan, options.max_rows) }
+
   match command {
     :plan(options) => print_plan(plan_within(options.grid, options.max_rows), options.schedule)
     :warp(options) => warp(plan_within(options.grid, options.max_rows), options.frames?.path())
   }
 }
 
+spec fn fits(plan: Plan, max_rows: RowLimit?) -> Bool {
+  limit = max_rows else return true
+  every color: Color { plan.peak_rows(color) <= limit.rows[Int(color)] }
+}
+
 fn plan_within(grid: cli.File, max_rows: RowLimit?) -> Plan {
+  claim if succeeds { fits(result, max_rows) }
+
   plan = Plan(read_grid(grid))
   if max_rows is some(limit) {
     limit.check(plan) catch e { fail Failure { problem: :too_many_rows, message: "{e}" } }
