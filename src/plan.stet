@@ -74,6 +74,8 @@ pub spec fn are_grouped(discards: [List<Int>], last_use: [Int], end: Int) -> Boo
 }
 
 pub fn Plan.new(take grid: Grid) -> Plan {
+  claim result.grid == old grid
+
   red = scan(grid, :red)
   green = scan(grid, :green)
   blue = scan(grid, :blue)
@@ -100,11 +102,17 @@ pub spec fn Plan.last_use(self, color: Color, row: Int) -> Int {
 }
 
 pub fn Plan.is_used(self, color: Color, row: Int) -> Bool {
+  require 0 <= row < @grid.frame.height
+
   @colors[Int(color)].last_use[row] != unused
 }
 
 // Returns the source rows that can go once output row y has been written.
-pub fn Plan.discards(self, color: Color, y: Int) -> [Int] { @colors[Int(color)].discards[y] }
+pub fn Plan.discards(self, color: Color, y: Int) -> [Int] {
+  require 0 <= y < @grid.frame.height
+
+  @colors[Int(color)].discards[y]
+}
 
 // How one color's output rows use its source rows.
 data Usage {

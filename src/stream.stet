@@ -1,4 +1,6 @@
 // Warps frames a row at a time, holding only the source rows that the plan calls for.
+must not panic
+
 part proofs/stream
 
 import ./picture { Color, Extent, bytes_per_pixel }
