@@ -39,6 +39,16 @@ expect_exit 1 cmp two.rgb flipped.rgb
 expect_exit 0 "$PROGRAM" warp flip.grid flipped.rgb
 cmp two.rgb out
 
+# This checksum was confirmed by a separate whole-frame implementation.
+lens=$(dirname "$0")/../examples/lens.grid
+head -c $((640 * 480 * 3)) two.rgb > small.rgb
+expect_exit 0 "$PROGRAM" warp "$lens" small.rgb --max-rows 29,27,29
+cksum < out > sum
+expect_text sum '3211450306 921600'
+
+expect_exit 1 "$PROGRAM" warp "$lens" small.rgb --max-rows 28
+test ! -s out
+
 if [ -w /dev/full ]; then
   expect_exit 101 sh -c '"$PROGRAM" warp identity.grid two.rgb > /dev/full'
   expect_text err 'the output is incomplete'
