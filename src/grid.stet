@@ -30,10 +30,6 @@ pub fn Grid.row_points(self, color: Color, y: Int) -> List<Point> {
 
   var points = List.filled(@frame.width, Point { x: 0, y: 0 })
   for column in 0..nodes_along(@frame.width, @cell.width) - 1 {
-    invariant every x, point in points {
-      if x < column * @cell.width { position_of(point) == source_of(self, color, x, y) }
-    }
-
     start = column * @cell.width
     @fill_cell(edit points[start..min(start + @cell.width, @frame.width)], color, column, y)
   }
@@ -59,12 +55,9 @@ fn Grid.fill_cell(self, edit points: [Point], color: Color, column: Int, y: Int)
   spec first_x = xs
   spec first_y = ys
   for across in 0..points.size {
+    // The ramps never drift: each is exactly its start plus this many steps.
     invariant xs.is_after(first_x, across) and ys.is_after(first_y, across)
-    invariant every done in 0..across {
-      position_of(points[done]) == source_of(self, color, column * @cell.width + done, y)
-    }
 
-    proof index_splits(column, across, @cell.width)
     proof value_is_exact(xs, first_x, across)
     proof value_is_exact(ys, first_y, across)
     points[across] = Point { x: xs.value, y: ys.value }

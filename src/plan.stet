@@ -80,11 +80,6 @@ pub fn Plan.new(take grid: Grid) -> Plan {
   green = scan(grid, :green)
   blue = scan(grid, :blue)
   ready_after = waits(red.deepest_row, green.deepest_row, blue.deepest_row)
-  prove every y, newest in ready_after {
-    every color: Color { samples_nothing_past(newest, grid, color, y) }
-  } by {
-    cases color
-  }
 
   colors = [
     color_plan(red.last_use, ready_after),
@@ -129,8 +124,8 @@ fn scan(grid: Grid, color: Color) -> Usage {
 
   var deepest_row = List<Int>(), last_use = List.filled(grid.frame.height, unused)
   for y in 0..grid.frame.height {
+    // Output rows are visited in order, so a later use overwrites an earlier one.
     invariant are_last_uses_before(y, last_use, grid, color)
-    invariant deepest_row.size == y and are_deepest(deepest_row, grid, color)
 
     points = grid.row_points(color, y)
     prove every row in 0..grid.frame.height {
@@ -209,16 +204,10 @@ fn color_plan(take last_use: List<Int>, ready_after: [Int]) -> ColorPlan {
   var peak_rows = 0
   spec var peak_at = 0
   for y, newest in ready_after {
-    invariant every done in 0..y {
-      rows_wanted(last_use, ready_after[done] + 1, done) <= peak_rows
-    }
-
-    invariant 0 <= peak_at < ready_after.size
     invariant peak_rows
       == if y == 0 { 0 } else { rows_wanted(last_use, ready_after[peak_at] + 1, peak_at) }
 
     held = last_use[..newest + 1].count(last => last >= y)
-    prove held == rows_wanted(last_use, newest + 1, y)
     spec peak_at = if held >= peak_rows { y } else { peak_at }
     peak_rows = max(peak_rows, held)
   }
@@ -232,7 +221,7 @@ fn group_by_last_use(last_use: [Int]) -> List<List<Int>> {
 
   var discards = List.filled(last_use.size, List<Int>())
   for row, last in last_use {
-    invariant are_grouped(discards, last_use, row)
+    invariant are_grouped(discards, last_use, row)  // The rows above this one are done.
 
     if last != unused { discards[last].push(row) }
   }

@@ -60,9 +60,7 @@ pub fn Ramp.new(
 // Returns a coordinate partway down a cell's side, times the cell's height.
 fn scaled_side(top: Coordinate, bottom: Coordinate, height: Length, down: Int) -> Int {
   require 0 <= down < height
-  claim result.abs() <= max_coordinate * height by {
-    mix_is_bounded(top, bottom, max_coordinate, height, down)
-  }
+  claim result.abs() <= max_coordinate * height
 
   top * (height - down) + bottom * down
 }

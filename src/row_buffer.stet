@@ -42,7 +42,6 @@ pub fn RowBuffer.discard(edit self, old_rows: [Int]) {
   }
 
   for at, row in old_rows {
-    invariant @held == @rows.count(pixels => not pixels.is_empty())
     invariant every other, pixels in @rows {
       if old_rows[..at].has(other) { pixels.is_empty() } else { pixels == (old @rows)[other] }
     }

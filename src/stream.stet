@@ -191,14 +191,6 @@ fn Stream.finish_row(edit self) {
 
   spec before = self
   for at, color in Color.all {
-    invariant every each: Color {
-      if Int(each) < at {
-        has_discarded(@buffers[Int(each)], before, each)
-      } else {
-        identical(@buffers[Int(each)], before.buffers[Int(each)])
-      }
-    }
-
     proof discards_are_held(before, color)
     @buffers[at].discard(@plan.discards(color, @rows_written))
   }

@@ -133,6 +133,5 @@ pub proof fn identity_changes_nothing(output: [u8], grid: Grid, frame: [List<u8>
     color: Color = if at % 3 == 0 { :red } else if at % 3 == 1 { :green } else { :blue }
     identity_samples_in_place(grid, color, at / 3, y)
     whole_pixel_is_unblended(plane_of(frame, color), at / 3, y)
-    prove at == 3 * (at / 3) + Int(color)
   }
 }

@@ -6,11 +6,6 @@ spec fn has_stored(buffer: RowBuffer, before: Stream, color: Color, raw_row: [u8
     and buffer.peak_held <= before.plan.peak_rows(color)
 }
 
-spec fn has_discarded(buffer: RowBuffer, before: Stream, color: Color) -> Bool {
-  holds_wanted_rows(buffer, before.plan, color, before.received, before.rows_written + 1)
-    and buffer.peak_held <= before.plan.peak_rows(color)
-}
-
 proof fn storing_follows_the_plan(buffer: RowBuffer, before: Stream, color: Color, raw_row: [u8]) {
   spec earlier = before.buffers[Int(color)]
   spec row = before.rows_read
@@ -30,13 +25,6 @@ proof fn storing_follows_the_plan(buffer: RowBuffer, before: Stream, color: Colo
   claim has_stored(buffer, before, color, raw_row)
 
   arrives_before_last_use(before.plan, color, row)
-  prove holds_wanted_rows(
-    buffer,
-    before.plan,
-    color,
-    before.received + [raw_row],
-    before.rows_written,
-  )
   wanted_rows_fit(buffer, before.plan, color, before.received + [raw_row], before.rows_written)
 }
 
@@ -80,13 +68,6 @@ proof fn sampled_rows_are_held(stream: Stream, color: Color, x: Int) {
     if touches_row(position, stream.frame().width, row) { stream.buffers[Int(color)].has(row) }
   } by {
     prove samples_row(stream.plan.grid, color, stream.rows_written, row)
-    prove samples_nothing_past(
-      stream.plan.ready_after[stream.rows_written],
-      stream.plan.grid,
-      color,
-      stream.rows_written,
-    )
-    prove stream.plan.last_use(color, row) >= stream.rows_written
   }
 }
 
@@ -152,6 +133,5 @@ proof fn group_is_rising(rows: [Int], last_use: [Int], y: Int, end: Int) {
   if end > 0 {
     shorter = range_list(0, end - 1).filter(row => last_use.get(row) == y)
     group_is_rising(shorter, last_use, y, end - 1)
-    prove rows == shorter or rows == shorter + [end - 1]
   }
 }

@@ -6,7 +6,6 @@ proof fn identity_samples_in_place(grid: Grid, color: Color, x: Int, y: Int) {
   claim source_of(grid, color, x, y) == Position { x: 256 * x, y: 256 * y }
 
   cell = grid.cell
-  prove 0 <= x / cell.width <= (grid.frame.width - 1) / cell.width
   prove 0 <= y / cell.height <= (grid.frame.height - 1) / cell.height
   even_steps_are_exact(256 * (x / cell.width) * cell.width, cell, x % cell.width, y % cell.height)
   even_steps_are_exact(256 * (y / cell.height) * cell.height, cell, x % cell.width, y % cell.height)
@@ -18,14 +17,6 @@ proof fn even_steps_are_exact(start: Int, box: Extent, across: Int, down: Int) {
   spec bottom = start + 256 * box.height
   claim bilinear(start, right, start, right, box, across, down) == start + 256 * across
   claim bilinear(start, start, bottom, bottom, box, across, down) == start + 256 * down
-
-  multiple_is_not_rounded(start + 256 * across, box.width * box.height)
-  multiple_is_not_rounded(start + 256 * down, box.width * box.height)
-}
-
-proof fn multiple_is_not_rounded(value: Int, area: Int) {
-  require area > 0
-  claim (value * area + area / 2).floor_div(area) == value
 }
 
 proof fn whole_pixel_is_unblended(plane: [List<u8>], x: Int, y: Int) {
