@@ -13,3 +13,12 @@
 4. Pixels from one frame never show up in the next.
 5. The peak that I'm told is the true one: that many rows are enough, and no fewer would do.
 6. Each row comes out as soon as it can, without waiting for the rest of the frame.
+
+## Other rules that a user would notice
+- Without `--max-rows`, any grid is accepted, even one that needs the whole frame.
+- A peak includes the row that has just arrived. It counts only source rows, and not the grid, the plan, the output row or the buffers for input and output.
+- The report's total adds up the three peaks, as separate buffers would need, even if they come at different times.
+- A source row whose weight is zero isn't needed, so an identity grid takes one row of each color, and not two.
+- `warp` reports what it really held, so empty input succeeds with 0 frames and peaks of 0.
+- Input that ends inside a frame is an error, with no report. The rows that were ready have already been written.
+- The schedule counts rows from 0. A source row that's missing from a color's discards is never stored for that color.
