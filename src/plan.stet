@@ -90,7 +90,14 @@ pub fn Plan.new(take grid: Grid) -> Plan {
   Plan { grid, ready_after, colors }
 }
 
-pub fn Plan.peak_rows(self, color: Color) -> Int { @colors[Int(color)].peak_rows }
+pub fn Plan.peak_rows(self, color: Color) -> Int {
+  // No fewer would do: at some point, this many rows are all still wanted.
+  claim any y, newest in @ready_after {
+    result == rows_wanted(@colors[Int(color)].last_use, newest + 1, y)
+  }
+
+  @colors[Int(color)].peak_rows
+}
 
 pub spec fn Plan.last_use(self, color: Color, row: Int) -> Int {
   @colors[Int(color)].last_use.get(row) else unused
