@@ -41,11 +41,11 @@ A grid is a text file. This one leaves red alone, moves green up half a row, and
     0 4     0 4.5   0 6    # (0, 4)
     2 4     2 4.5   2 6    # (2, 4)
 
-Nodes go left to right and then top to bottom, one to a line. There are ceil(frame / cell) + 1 along each side, so the last lie past the frame's edge. Coordinates are in pixels, from -1,000,000 to 1,000,000, and (0, 0) is the center of the top left pixel. These ranges keep the arithmetic within 64 bits.
+Nodes go left to right and then top to bottom, one to a line. There are ceil(frame / cell) + 1 along each side, so the last lie past the frame's edge. Coordinates are in pixels, from -1,000,000 to 1,000,000, and (0, 0) is the center of the top left pixel. A coordinate may have any number of digits and an exponent, as in `-1.25e2`, and has to be in range before it's rounded. These ranges keep the arithmetic within 64 bits.
 
 ## The arithmetic
 
-1. A node's coordinates are rounded to the nearest 1/256 pixel as they're read. A half goes away from zero.
+1. A node's coordinates are rounded once, from their exact decimal values, to the nearest 1/256 pixel. A half goes away from zero.
 2. A pixel's source point is interpolated bilinearly from its cell's four nodes, and rounded once, to the nearest 1/256. A half goes up.
 3. Its value is interpolated bilinearly from the four source pixels around that point, and rounded once, to a byte. A half goes up. Pixels outside the frame are black, and there's no gamma correction.
 

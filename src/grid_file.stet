@@ -1,11 +1,9 @@
 // Reads a grid from the text format that README.md describes.
 must not panic
 
+import ./coordinate
 import ./grid { Grid, Node, nodes_along }
-import ./picture {
-  Coordinate, Extent, Length, Point, max_coordinate, max_coordinate_pixels, max_length,
-  steps_per_pixel,
-}
+import ./picture { Extent, Length, Point, max_coordinate_pixels, max_length }
 
 // What a line of the file has to be.
 pub type Line = frame | cell | node
@@ -75,11 +73,5 @@ fn parse_node(words: [Str]) -> Node? {
 }
 
 fn parse_point(x: Str, y: Str) -> Point? {
-  Point { x: try parse_coordinate(x), y: try parse_coordinate(y) }
-}
-
-// Reads a number of pixels, and rounds it to the nearest step. This is the only use of floats.
-fn parse_coordinate(word: Str) -> Coordinate? {
-  pixels = try word.to_float()
-  try (pixels * F64(steps_per_pixel)).round().to_int(-max_coordinate, max_coordinate)
+  Point { x: try coordinate.parse(x), y: try coordinate.parse(y) }
 }

@@ -16,6 +16,11 @@ test "a node has red, green and blue points, rounded to the nearest step" {
     == [Point { x: 256, y: -640 }, Point { x: 0, y: 1 }, Point { x: 256_000_000, y: -1 }]
 }
 
+test "a coordinate that's just under half a step isn't rounded up" {
+  grid = parse(with_first_node("0.00195312499999999999999999 ".repeat(6)))
+  expect grid.nodes[0] == [Point { x: 0, y: 0 }; 3]
+}
+
 test "comments, blank lines, tabs, CR LF and a byte-order mark are ignored" {
   decorated = "\u{feff}# a lens\n\n" + with_first_node("\t1 2\t3 4 5 6# the corner")
   expect parse(decorated.replace("\n", "\r\n")) == parse(with_first_node("1 2 3 4 5 6"))
@@ -32,7 +37,7 @@ test "a bad or missing header is refused" {
 }
 
 test "a bad node is refused" {
-  last = each("", "0 0", "x", "nan", "inf", "1e308", "1000000.01", "-1000000.01")
+  last = each("", "0 0", "x", "nan", "inf", "1e308", "1000000.01", "-1000000.01", "1000000.001")
   expect parse(with_first_node("0 0 0 0 0 {last}")) fails :bad_line(3, :node)
 }
 
