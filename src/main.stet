@@ -43,6 +43,13 @@ table Problem   | exit_code: u8 {
 type Failure { problem: Problem, message: Text }
 
 fn main() -> u8 {
+  // A valid command line is run, and the exit code tells how that ended.
+  claim after cli.read<Command> returned command { run(command) called }
+  claim if run returned _ { result == 0 }
+  claim every run failed failure {
+    result != 0 and (result == 1) == (failure.problem is :too_many_rows)
+  }
+
   command = cli.read<Command>("prewarp") catch e { return cli.report(e) }
   run(command) catch failure {
     return io.report(failure.problem.exit_code, "prewarp: {system.unquoted_line(failure.message)}")
@@ -57,10 +64,49 @@ fn run(command: Command) {
   claim before print_plan(plan, _) { command is :plan(options) and fits(plan, options.max_rows) }
   claim before warp(plan, _) { command is :warp(options) and fits(plan, options.max_rows) }
 
+  // The grid that was named is read, and the command is carried out if its plan fits.
+  claim read_grid(command.grid()) called
+  claim after read_grid returned grid {
+    if fits(Plan(grid), command.max_rows()) {
+      is_carried_out(command, grid)
+    } else {
+      fails Failure { problem: :too_many_rows, .. }
+    }
+  }
+
+  // Nothing else is a reason to fail, and only a plan that doesn't fit is blamed on its rows.
+  claim fails == (is_over(command.max_rows()) or read_grid failed _ or warp failed _)
+  claim (fails Failure { problem: :too_many_rows, .. }) == is_over(command.max_rows())
+
   match command {
     :plan(options) => print_plan(plan_within(options.grid, options.max_rows), options.schedule)
     :warp(options) => warp(plan_within(options.grid, options.max_rows), options.frames?.path())
   }
+}
+
+spec fn Command.grid(self) -> cli.File {
+  match self {
+    :plan(options) => options.grid
+    :warp(options) => options.grid
+  }
+}
+
+spec fn Command.max_rows(self) -> RowLimit? {
+  match self {
+    :plan(options) => options.max_rows
+    :warp(options) => options.max_rows
+  }
+}
+
+spec fn is_carried_out(command: Command, grid: Grid) -> Bool {
+  match command {
+    :plan(options) => print_plan(Plan(grid), options.schedule) called
+    :warp(options) => warp(Plan(grid), options.frames?.path()) called
+  }
+}
+
+spec fn is_over(max_rows: RowLimit?) -> Bool {
+  any read_grid returned grid { not fits(Plan(grid), max_rows) }
 }
 
 spec fn fits(plan: Plan, max_rows: RowLimit?) -> Bool {
@@ -80,6 +126,10 @@ fn plan_within(grid: cli.File, max_rows: RowLimit?) -> Plan {
 }
 
 fn read_grid(file: cli.File) -> Grid {
+  claim fails == (io.read_text failed _ or grid_file.parse failed _)
+  claim if succeeds { grid_file.parse returned result }
+  claim before grid_file.parse(text) { io.read_text(file.path()) returned text }
+
   text = io.read_text(file.path()) catch e { fail bad_input("{e.unquoted()}") }
   grid_file.parse(text) catch e { fail bad_input("{file.text()}: {e}") }
 }
@@ -93,6 +143,8 @@ fn print_plan(plan: Plan, as_schedule: Bool) {
 }
 
 fn warp(take plan: Plan, frames: Path?) {
+  claim never (fails Failure { problem: :too_many_rows, .. })
+
   frame = plan.grid.frame
   var stream = Stream(plan), rows = 0
   var input = io.reader_or_stdin(frames) catch e { fail bad_input("{e.unquoted()}") }

@@ -168,6 +168,23 @@ test "a grid that just fits is accepted" with scenarios {
   })
 }
 
+test "the model's peaks are the lowest limit that's accepted" (sample: Sample, color: Color)
+    with scenarios {
+  with_tool(() => {
+    var limit = model.timeline(sample.grid()).peak_rows
+    write_file("grid", file_text(sample.grid()))
+    expect exit_codes_within(limit) == [0, 0]
+
+    limit[Int(color)] -= 1
+    if limit[Int(color)] >= 0 { expect exit_codes_within(limit) == [1, 1] }
+  })
+}
+
+fn exit_codes_within(limit: [Int]) -> List<Int> {
+  rows = limit.map(count => "{count}").join(",")
+  ["plan", "warp"].map(command => run_command("{command} grid --max-rows {rows}").exit_code)
+}
+
 test "a malformed limit is a usage error" with scenarios {
   limit = each("", "-1", "3,3", "3,3,3,3", "3,,3", "many")
   with_tool(() => {
