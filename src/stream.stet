@@ -35,6 +35,17 @@ pub type Stream {
   }
   claim every color: Color { @peak_rows(color) <= @plan.peak_rows(color) }
 
+  // The measured peak has counted all the rows that were wanted as each output row was written.
+  claim every color: Color { has_counted(@peak_rows(color), @plan, color, @rows_written) }
+
+pub spec fn has_counted(peak_rows: Int, plan: Plan, color: Color, rows_written: Int) -> Bool {
+  every y, newest in plan.ready_after {
+    if y < rows_written {
+      rows_wanted(plan.colors[Int(color)].last_use, newest + 1, y) <= peak_rows
+    }
+  }
+}
+
 // The buffer has just those received rows that an output row is still going to sample.
 pub spec fn holds_wanted_rows(
   buffer: RowBuffer,
@@ -82,6 +93,8 @@ pub fn Stream.push(edit self, raw_row: [u8]) {
     @received == old @received + [raw_row] and @rows_written == old @rows_written
   }
 
+  claim if (old self).has_reached_peak() { @has_reached_peak() }
+
   if @rows_read == @frame().height { @start_frame() }
   @store(raw_row)
 }
@@ -104,6 +117,9 @@ pub fn Stream.pull(edit self) -> List<u8>? {
     @rows_written == @frame().height and @holds_nothing()
   }
 
+  // One whole frame takes the measured peak to the planned one, where it stays.
+  claim if @rows_written == @frame().height or (old self).has_reached_peak() { @has_reached_peak() }
+
   if not @has_ready_row() { return none }
   output = @draw_row()
   @finish_row()
@@ -112,6 +128,10 @@ pub fn Stream.pull(edit self) -> List<u8>? {
 
 pub spec fn Stream.may_be_reading(self, frame: [List<u8>]) -> Bool {
   is_frame(frame, @plan.grid) and @received.is_prefix_of(frame)
+}
+
+pub spec fn Stream.has_reached_peak(self) -> Bool {
+  every color: Color { @peak_rows(color) == @plan.peak_rows(color) }
 }
 
 pub spec fn Stream.holds_nothing(self) -> Bool {
@@ -136,6 +156,7 @@ fn Stream.start_frame(edit self) {
 fn Stream.store(edit self, raw_row: [u8]) {
   proved require raw_row.size == @row_bytes(), @rows_read < @frame().height, not @has_ready_row()
   claim @received == old @received + [raw_row]
+  claim every color: Color { @peak_rows(color) >= (old self).peak_rows(color) }
 
   spec before = self
   for at, color in Color.all {
@@ -188,8 +209,15 @@ fn Stream.draw(self, color: Color) -> List<u8> {
 fn Stream.finish_row(edit self) {
   proved require @has_ready_row()
   claim @rows_written == old @rows_written + 1
+  claim every color: Color { @peak_rows(color) == (old self).peak_rows(color) }
 
   spec before = self
+  prove every color: Color {
+    has_counted(@peak_rows(color), @plan, color, @rows_written + 1)
+  } by {
+    ready_row_is_counted(self, color)
+  }
+
   for at, color in Color.all {
     proof discards_are_held(before, color)
     @buffers[at].discard(@plan.discards(color, @rows_written))

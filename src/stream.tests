@@ -44,3 +44,14 @@ test "rows come out as early as in the model, and as few are held" (sample: Samp
   expect written_after == expected.ready_after
   expect Color.all.map(color => stream.peak_rows(color)) == expected.peak_rows
 }
+
+test "the measured peak stays the same after the first frame" (sample: Sample) {
+  expected = model.timeline(sample.grid()).peak_rows
+  var stream = stream_of(sample.grid())
+  for rows in 1..=2 * sample.height {
+    _ = stream.push_all(List.filled(stream.row_bytes(), u8(7)))
+    if rows >= sample.height {
+      expect Color.all.map(color => stream.peak_rows(color)) == expected
+    }
+  }
+}

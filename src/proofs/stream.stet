@@ -3,7 +3,7 @@ part of stream
 
 spec fn has_stored(buffer: RowBuffer, before: Stream, color: Color, raw_row: [u8]) -> Bool {
   holds_wanted_rows(buffer, before.plan, color, before.received + [raw_row], before.rows_written)
-    and buffer.peak_held <= before.plan.peak_rows(color)
+    and before.peak_rows(color) <= buffer.peak_held <= before.plan.peak_rows(color)
 }
 
 proof fn storing_follows_the_plan(buffer: RowBuffer, before: Stream, color: Color, raw_row: [u8]) {
@@ -57,6 +57,32 @@ proof fn held_rows_are_counted(rows: [List<u8>], last_use: [Int], end: Int, y: I
 
   if rows.size > 0 {
     held_rows_are_counted(rows[..rows.size - 1], last_use, end, y)
+  }
+}
+
+proof fn ready_row_is_counted(stream: Stream, color: Color) {
+  require stream.has_ready_row()
+  claim has_counted(stream.peak_rows(color), stream.plan, color, stream.rows_written + 1)
+
+  last_use = stream.plan.colors[Int(color)].last_use
+  wanted_rows_are_counted(
+    stream.buffers[Int(color)].rows,
+    last_use,
+    stream.rows_read,
+    stream.rows_written,
+  )
+}
+
+proof fn wanted_rows_are_counted(rows: [List<u8>], last_use: [Int], end: Int, y: Int) {
+  require rows.size <= last_use.size, 0 <= end
+  require every row, pixels in rows {
+    if row < end and last_use[row] >= y { not pixels.is_empty() }
+  }
+
+  claim rows.count(pixels => not pixels.is_empty()) >= rows_wanted(last_use, min(end, rows.size), y)
+
+  if rows.size > 0 {
+    wanted_rows_are_counted(rows[..rows.size - 1], last_use, end, y)
   }
 }
 
