@@ -1,10 +1,11 @@
-// The command line. This is the only module that reads or writes anything.
+// The command line. Only this module and filter.stet read or write anything.
 import cli
 import io
 import system
+import ./filter
 import ./grid { Grid }
 import ./grid_file
-import ./picture { Color, Extent, bytes_per_pixel }
+import ./picture { Color }
 import ./plan { Plan }
 import ./report
 import ./row_limit { RowLimit }
@@ -145,37 +146,24 @@ fn print_plan(plan: Plan, as_schedule: Bool) {
 fn warp(take plan: Plan, frames: Path?) {
   claim never (fails Failure { problem: :too_many_rows, .. })
 
-  frame = plan.grid.frame
-  var stream = Stream(plan), rows = 0
+  var stream = Stream(plan)
   var input = io.reader_or_stdin(frames) catch e { fail bad_input("{e.unquoted()}") }
-  io.with_stdout(write => {
-    while read_row(edit input, frame, rows) is some(row) {
-      stream.push(row)
-      while stream.pull() is some(warped) { write(warped) }
-      rows += 1
-    }
-  }) catch io.Error(e) {
-    fail Failure { problem: :lost_output, message: "the output is incomplete: {e.unquoted()}" }
-  }
+  frame_count = filter.warp_frames(edit stream, edit input) catch e { fail explain(e) }
 
-  frame_count = rows / frame.height
   io.print_error("warped {frame_count.with_noun("frame", "frames")}")
-  io.print_error(report.peak_buffering(frame, color => stream.peak_rows(color)))
+  io.print_error(report.peak_buffering(stream.frame(), color => stream.peak_rows(color)))
 }
 
-// Returns none at the end of the input, which has to come between two frames.
-fn read_row(edit input: io.Reader, frame: Extent, rows_before: Int) -> List<u8>? {
-  size = frame.width * bytes_per_pixel
-  available = input.fill(size) catch e { fail bad_input("{e.unquoted()}") }
-  if available < size {
-    received = rows_before % frame.height * size + available
-    if received == 0 { return none }
-    fail bad_input("the last frame has only {received} of its {frame.height * size} bytes")
+fn explain(stopped: filter.Stopped) -> Failure {
+  match stopped {
+    :unreadable(e) => bad_input(e.unquoted())
+    :cut_short(received, size) =>
+      bad_input("the last frame has only {received} of its {size} bytes")
+    :unwritable(e) => Failure {
+      problem: :lost_output,
+      message: "the output is incomplete: {e.unquoted()}",
+    }
   }
-
-  row = copy input.buffered()[..size]
-  input.skip(size)
-  row
 }
 
 fn bad_input(message: Str) -> Failure { Failure { problem: :bad_input, message } }

@@ -52,6 +52,15 @@ test ! -s out
 if [ -w /dev/full ]; then
   expect_exit 101 sh -c '"$PROGRAM" warp identity.grid two.rgb > /dev/full'
   expect_text err 'the output is incomplete'
+
+  # Lost output is noticed even if there's very little of it, or if the input never ends.
+  { printf 'frame 1 1\ncell 1 1\n'; yes '0 0  0 0  0 0' | head -n 4; } > pixel.grid
+  for source in 'printf rgb' 'cat /dev/zero'; do
+    expect_exit 101 sh -c "$source"' | "$PROGRAM" warp pixel.grid > /dev/full'
+    expect_text err 'the output is incomplete: standard output: the disk is full'
+  done
+
+  expect_exit 101 sh -c '"$PROGRAM" plan pixel.grid > /dev/full'
 fi
 
 expect_exit 0 "$PROGRAM" plan flip.grid
