@@ -10,6 +10,7 @@ import ./plan { Plan }
 import ./report
 import ./row_limit { RowLimit }
 import ./stream { Stream }
+import ./whole_frame { frame_bytes, warped_frames }
 
 // Bends raw RGB frames row by row, to cancel a lens's distortion.
 type Command =
@@ -44,7 +45,9 @@ table Problem   | exit_code: u8 {
 type Failure { problem: Problem, message: Text }
 
 fn main() -> u8 {
-  // A valid command line is run, and the exit code tells how that ended.
+  // A valid command line is run once, and the exit code tells how that ended.
+  claim never uses Stdout except [cli.read, cli.report, run]
+  claim run.calls.size <= 1
   claim after cli.read<Command> returned command { run(command) called }
   claim if run returned _ { result == 0 }
   claim every run failed failure {
@@ -65,8 +68,8 @@ fn run(command: Command) {
   claim before print_plan(plan, _) { command is :plan(options) and fits(plan, options.max_rows) }
   claim before warp(plan, _) { command is :warp(options) and fits(plan, options.max_rows) }
 
-  // The grid that was named is read, and the command is carried out if its plan fits.
-  claim read_grid(command.grid()) called
+  // The grid that was named is read, and the command is carried out once if its plan fits.
+  claim read_grid(command.grid()) called and print_plan.calls.size + warp.calls.size <= 1
   claim after read_grid returned grid {
     if fits(Plan(grid), command.max_rows()) {
       is_carried_out(command, grid)
@@ -144,7 +147,18 @@ fn print_plan(plan: Plan, as_schedule: Bool) {
 }
 
 fn warp(take plan: Plan, frames: Path?) {
-  claim never (fails Failure { problem: :too_many_rows, .. })
+  spec grid = old plan.grid
+  claim never uses files except [files.read]
+  claim io.reader_or_stdin(frames) called and io.reader_or_stdin.calls.size <= 1
+  claim never fails Failure { problem: :too_many_rows, .. }
+
+  // The output is every row of every frame, warped, once and in order, and nothing else.
+  claim every contents: List<u8> {
+    if succeeds and is_input(contents) {
+      contents.size % frame_bytes(grid) == 0
+        and io.printed() == warped_frames(grid, contents, contents.size / frame_bytes(grid))
+    }
+  }
 
   var stream = Stream(plan)
   var input = io.reader_or_stdin(frames) catch e { fail bad_input("{e.unquoted()}") }
@@ -152,6 +166,11 @@ fn warp(take plan: Plan, frames: Path?) {
 
   io.print_error("warped {frame_count.with_noun("frame", "frames")}")
   io.print_error(report.peak_buffering(stream.frame(), color => stream.peak_rows(color)))
+}
+
+// Whether these are the bytes of the file or the standard input that was opened.
+spec fn is_input(contents: [u8]) -> Bool {
+  any io.reader_or_stdin returned input { io.holds(input.name, contents) }
 }
 
 fn explain(stopped: filter.Stopped) -> Failure {

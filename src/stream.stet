@@ -130,6 +130,10 @@ pub spec fn Stream.may_be_reading(self, frame: [List<u8>]) -> Bool {
   is_frame(frame, @plan.grid) and @received.is_prefix_of(frame)
 }
 
+pub spec fn Stream.is_between_frames(self) -> Bool {
+  @rows_read == @rows_written and (@rows_read == 0 or @rows_read == @frame().height)
+}
+
 pub spec fn Stream.has_reached_peak(self) -> Bool {
   every color: Color { @peak_rows(color) == @plan.peak_rows(color) }
 }

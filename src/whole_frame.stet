@@ -5,6 +5,50 @@ part proofs/whole_frame
 import ./grid { Grid }
 import ./picture { Color, Extent, Point }
 
+// The first frames of an input, each warped by itself, one after another.
+pub spec fn warped_frames(grid: Grid, input: [u8], count: Int) -> [u8] {
+  range_list(0, count).flat_map(index => {
+    warped_rows(grid, frame_at(grid, input, index * frame_bytes(grid)), 0, grid.frame.height)
+  })
+}
+
+pub spec fn frame_bytes(grid: Grid) -> Int {
+  claim result > 0
+
+  3 * grid.frame.width * grid.frame.height
+}
+
+// The raw rows of the frame that starts at an offset. Any part past the input's end is black.
+pub spec fn frame_at(grid: Grid, input: [u8], start: Int) -> [List<u8>] {
+  range_list(0, grid.frame.height).map(y => row_at(grid, input, start + y * 3 * grid.frame.width))
+}
+
+pub spec fn row_at(grid: Grid, input: [u8], start: Int) -> List<u8> {
+  opaque
+
+  claim result.size == 3 * grid.frame.width
+
+  range_list(0, 3 * grid.frame.width).map(at => input.get(start + at) else 0)
+}
+
+pub spec fn warped_rows(grid: Grid, frame: [List<u8>], first: Int, end: Int) -> [u8] {
+  range_list(first, end).flat_map(y => warped_row(grid, frame, y))
+}
+
+pub spec fn warped_row(grid: Grid, frame: [List<u8>], y: Int) -> List<u8> {
+  opaque
+
+  range_list(0, 3 * grid.frame.width).map(at => {
+    color = color_at(at)
+    u8.wrap(value_at(plane_of(frame, color), source_of(grid, color, at / 3, y)))
+  })
+}
+
+// The color of a byte in a raw row.
+spec fn color_at(at: Int) -> Color {
+  if at % 3 == 0 { :red } else if at % 3 == 1 { :green } else { :blue }
+}
+
 // Whether these raw rows make one frame of the grid's size.
 pub spec fn is_frame(frame: [List<u8>], grid: Grid) -> Bool {
   frame.size == grid.frame.height
@@ -130,7 +174,7 @@ pub proof fn identity_changes_nothing(output: [u8], grid: Grid, frame: [List<u8>
   claim output == frame[y]
 
   prove every at in 0..output.size { output[at] == frame[y][at] } by {
-    color: Color = if at % 3 == 0 { :red } else if at % 3 == 1 { :green } else { :blue }
+    color = color_at(at)
     identity_samples_in_place(grid, color, at / 3, y)
     whole_pixel_is_unblended(plane_of(frame, color), at / 3, y)
   }
