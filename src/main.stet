@@ -139,10 +139,17 @@ fn read_grid(file: cli.File) -> Grid {
 }
 
 fn print_plan(plan: Plan, as_schedule: Bool) {
+  claim before report.peak_buffering(frame, peaks) {
+    frame == plan.grid.frame and peaks == plan.peaks()
+  }
+
+  claim after report.peak_buffering returned text { Console.print(text) called }
+  claim report.peak_buffering.calls.size == Int(not as_schedule)
+
   if as_schedule {
     Console.print(report.schedule(plan))
   } else {
-    Console.print(report.peak_buffering(plan.grid.frame, color => plan.peak_rows(color)))
+    Console.print(report.peak_buffering(plan.grid.frame, plan.peaks()))
   }
 }
 
@@ -160,12 +167,20 @@ fn warp(take plan: Plan, frames: Path?) {
     }
   }
 
+  // Unless the input is empty, the peaks that are measured and reported are the planned ones.
+  claim before report.peak_buffering(frame, peaks) {
+    frame == grid.frame and (peaks == (old plan).peaks() or filter.warp_frames returned 0)
+  }
+
+  claim after report.peak_buffering returned text { io.print_error(text) called }
+  claim report.peak_buffering.calls.size == Int(succeeds)
+
   var stream = Stream(plan)
   var input = io.reader_or_stdin(frames) catch e { fail bad_input("{e.unquoted()}") }
   frame_count = filter.warp_frames(edit stream, edit input) catch e { fail explain(e) }
 
   io.print_error("warped {frame_count.with_noun("frame", "frames")}")
-  io.print_error(report.peak_buffering(stream.frame(), color => stream.peak_rows(color)))
+  io.print_error(report.peak_buffering(stream.frame(), stream.peaks()))
 }
 
 // Whether these are the bytes of the file or the standard input that was opened.

@@ -101,6 +101,24 @@ test "warp matches the model" (sample: Sample) with scenarios {
   })
 }
 
+test "both commands report the model's peaks" (sample: Sample) with scenarios {
+  peaks = model.timeline(sample.grid()).peak_rows
+  expected = [
+    ("red", peaks[0]),
+    ("green", peaks[1]),
+    ("blue", peaks[2]),
+    ("total", peaks.sum()),
+  ].map(((label, rows)) => "{label} {rows} {rows * sample.width}")
+
+  with_tool(() => {
+    write_file("grid", file_text(sample.grid()))
+    planned = run_command("plan grid").stdout
+    expect planned.lines()[1..5].map(line => line.words().list().join(" ")) == expected
+    expect run_command("warp grid", input: sample.frames(1)[0]).stderr
+      == "warped 1 frame\n{planned}"
+  })
+}
+
 test "a row comes out while its frame is still arriving" with scenarios {
   with_tool(() => {
     process = start_command("warp shift")

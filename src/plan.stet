@@ -99,6 +99,12 @@ pub fn Plan.peak_rows(self, color: Color) -> Int {
   @colors[Int(color)].peak_rows
 }
 
+pub fn Plan.peaks(self) -> [Int; 3] {
+  claim every color: Color { result[Int(color)] == @peak_rows(color) }
+
+  [@peak_rows(:red), @peak_rows(:green), @peak_rows(:blue)]
+}
+
 pub spec fn Plan.last_use(self, color: Color, row: Int) -> Int {
   @colors[Int(color)].last_use.get(row) else unused
 }

@@ -6,8 +6,6 @@ fn plan_of(source: fn(Int, Int, Int) -> Point) -> Plan {
   Plan(grid_of(extent(4, 6), extent(2, 2), source))
 }
 
-fn Plan.peaks(self) -> List<Int> { Color.all.map(color => @peak_rows(color)) }
-
 test "an identity grid needs one row of each color" {
   plan = plan_of((_, x, y) => pixel(x, y))
   expect plan.peaks() == [1, 1, 1] and plan.ready_after == [0, 1, 2, 3, 4, 5]

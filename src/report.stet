@@ -2,10 +2,10 @@
 import ./picture { Color, Extent, bytes_per_pixel }
 import ./plan { Plan }
 
-pub fn peak_buffering(frame: Extent, peak_rows: fn(Color) -> Int) -> Text {
+pub fn peak_buffering(frame: Extent, peaks: [Int; 3]) -> Text {
   var lines: List<Text> = [table_line("color", "peak rows", "bytes")], total = 0
   for color in Color.all {
-    rows = peak_rows(color)
+    rows = peaks[Int(color)]
     lines.push(table_line(color.name, "{rows}", "{rows * frame.width}"))
     total += rows
   }

@@ -82,6 +82,8 @@ pub fn Stream.row_bytes(self) -> Int { @frame().width * bytes_per_pixel }
 // Returns the most rows that a color has really held at once.
 pub fn Stream.peak_rows(self, color: Color) -> Int { @buffers[Int(color)].peak_held }
 
+pub fn Stream.peaks(self) -> [Int; 3] { [@peak_rows(:red), @peak_rows(:green), @peak_rows(:blue)] }
+
 // Takes the next source row, once pull has nothing more to give. The row after a frame's last is
 // the first of a new frame.
 pub fn Stream.push(edit self, raw_row: [u8]) {
