@@ -1,8 +1,11 @@
 // The loop that passes rows from the input through the stream to standard output.
+part proofs/filter
+
 import io
 import system
 import ./grid { Grid }
 import ./picture { bytes_per_pixel }
+import ./plan { Plan }
 import ./stream { Stream }
 import ./whole_frame { frame_at, frame_bytes, row_at, warped_frames, warped_row, warped_rows }
 
@@ -15,6 +18,22 @@ pub type Stopped =
 // Whether every read so far has agreed with these being all of the input's bytes.
 pub spec fn is_reading(input: io.Reader, contents: [u8]) -> Bool {
   input.end == system.no_limit and io.holds(input.name, contents)
+}
+
+// Each whole frame of an input, warped, and then the rows of the next one that are ready.
+pub spec fn ready_output(plan: Plan, contents: [u8]) -> [u8] {
+  opaque
+
+  grid = plan.grid
+  count = contents.size / frame_bytes(grid)
+  start = count * frame_bytes(grid)
+  rows_read = (contents.size - start) / (3 * grid.frame.width)
+  warped_frames(grid, contents, count)
+    + ready_rows(plan, frame_at(grid, contents, start), rows_read)
+}
+
+spec fn ready_rows(plan: Plan, frame: [List<u8>], rows_read: Int) -> [u8] {
+  warped_rows(plan.grid, frame, 0, plan.rows_ready(rows_read))
 }
 
 // Warps the whole input, and returns how many frames it had.
@@ -32,6 +51,16 @@ pub fn warp_frames(edit stream: Stream, edit input: io.Reader) -> Int fails Stop
     }
   }
 
+  // It stops only if a read or a write fails, or the input ends inside a frame.
+  claim (fails :unreadable(_)) == (io.Reader.fill failed _)
+  claim (fails :unwritable(_)) == (Stdout.flush returned :failed(_))
+  claim every contents: List<u8> {
+    if (fails :cut_short(_, _)) and is_reading(input, contents) {
+      contents.size % frame_bytes(grid) != 0
+        and io.printed() == ready_output(old stream.plan, contents)
+    }
+  }
+
   var count = 0
   while wait_for(edit input, 1) > 0 {
     invariant identical(stream.plan, old stream.plan) and stream.is_between_frames()
@@ -44,6 +73,11 @@ pub fn warp_frames(edit stream: Stream, edit input: io.Reader) -> Int fails Stop
       }
     }
 
+    prove every contents: List<u8> {
+      if is_reading(input, contents) { count * frame_bytes(grid) < contents.size }
+    }
+
+    proof short_frame_is_the_last(stream.plan, count)
     warp_frame(edit stream, edit input)
     count += 1
   }
@@ -70,6 +104,16 @@ fn warp_frame(edit stream: Stream, edit input: io.Reader) fails Stopped {
     }
   }
 
+  claim (fails :unreadable(_)) == (io.Reader.fill failed _)
+  claim (fails :unwritable(_)) == (Stdout.flush returned :failed(_))
+  claim every contents: List<u8> {
+    if (fails :cut_short(_, _)) and is_reading(input, contents) and start <= contents.size {
+      rows_read = (contents.size - start) / (3 * grid.frame.width)
+      contents.size < start + frame_bytes(grid)
+        and io.printed() == ready_rows(old stream.plan, frame_at(grid, contents, start), rows_read)
+    }
+  }
+
   for y in 0..stream.frame().height {
     invariant identical(stream.plan, old stream.plan)
     invariant input.name == old input.name and input.end == old input.end
@@ -77,7 +121,6 @@ fn warp_frame(edit stream: Stream, edit input: io.Reader) fails Stopped {
     invariant not stream.has_ready_row()
     invariant if y == 0 { stream.is_between_frames() } else { stream.rows_read == y }
     invariant if y == grid.frame.height { stream.has_reached_peak() }
-    invariant if y == 0 { io.printed() == [] }
     invariant every contents: List<u8> {
       if y > 0 and is_reading(input, contents) {
         input.position() <= contents.size
@@ -85,12 +128,13 @@ fn warp_frame(edit stream: Stream, edit input: io.Reader) fails Stopped {
       }
     }
 
-    invariant every frame: List<List<u8>> {
-      if y > 0 and stream.may_be_reading(frame) {
-        io.printed() == warped_rows(grid, frame, 0, stream.rows_written)
+    invariant every contents: List<u8> {
+      if is_reading(input, contents) {
+        io.printed() == ready_rows(old stream.plan, frame_at(grid, contents, start), y)
       }
     }
 
+    proof short_row_is_the_last(3 * grid.frame.width, start, y)
     row = read_row(edit input, stream.plan.grid, y)
     prove every contents: List<u8> {
       if is_reading(input, contents) {
@@ -98,31 +142,47 @@ fn warp_frame(edit stream: Stream, edit input: io.Reader) fails Stopped {
       }
     }
 
-    stream.push(row)
+    warp_row(edit stream, row)
+    prove stream.rows_read == y + 1
     prove every contents: List<u8> {
-      if is_reading(input, contents) { stream.received == frame_at(grid, contents, start)[..y + 1] }
-    } by {
-      whole_frame.frame_grows_by_a_row(grid, contents, start, y)
-    }
-
-    spec first = stream.rows_written
-    prove every frame: List<List<u8>> {
-      if stream.may_be_reading(frame) { io.printed() == warped_rows(grid, frame, 0, first) }
-    }
-
-    write_ready_rows(edit stream)
-    prove every frame: List<List<u8>> {
-      if stream.may_be_reading(frame) {
-        io.printed() == warped_rows(grid, frame, 0, stream.rows_written)
+      if is_reading(input, contents) {
+        frame = frame_at(grid, contents, start)
+        stream.received == frame[..y + 1]
+          and io.printed() == ready_rows(old stream.plan, frame, y + 1)
       }
     } by {
-      whole_frame.warped_rows_join(grid, frame, first, stream.rows_written)
+      whole_frame.frame_grows_by_a_row(grid, contents, start, y)
+      prove stream.received == frame_at(grid, contents, start)[..y + 1]
+      prove stream.may_be_reading(frame_at(grid, contents, start))
+      ready_rows_grow(old stream.plan, frame_at(grid, contents, start), y)
+    }
+  }
+}
+
+// Takes one source row, and writes the output rows that were waiting for it.
+fn warp_row(edit stream: Stream, row: [u8]) {
+  spec plan = old stream.plan
+  proved require row.size == stream.row_bytes(), not stream.has_ready_row()
+  claim identical(stream.plan, plan) and not stream.has_ready_row()
+  claim stream.received
+    == if (old stream).is_between_frames() { [row] } else { old stream.received + [row] }
+  claim if stream.rows_read == stream.frame().height { stream.has_reached_peak() }
+  claim every frame: List<List<u8>> {
+    if stream.may_be_reading(frame) {
+      io.printed() == warped_rows(
+        plan.grid,
+        frame,
+        plan.rows_ready(stream.rows_read - 1),
+        plan.rows_ready(stream.rows_read),
+      )
     }
   }
 
-  prove every contents: List<u8> {
-    if is_reading(input, contents) { stream.may_be_reading(frame_at(grid, contents, start)) }
-  }
+  proof ready_rows_are_written(stream)
+  stream.push(row)
+  prove stream.rows_written == plan.rows_ready(stream.rows_read - 1)
+  write_ready_rows(edit stream)
+  proof ready_rows_are_written(stream)
 }
 
 fn write_ready_rows(edit stream: Stream) {
@@ -171,6 +231,12 @@ fn read_row(edit input: io.Reader, grid: Grid, y: Int) -> List<u8> fails Stopped
   claim every contents: List<u8> {
     if succeeds and is_reading(input, contents) {
       input.position() <= contents.size and result == row_at(grid, contents, (old input).position())
+    }
+  }
+
+  claim every contents: List<u8> {
+    if (fails :cut_short(_, _)) and is_reading(input, contents) {
+      contents.size < (old input).position() + 3 * grid.frame.width
     }
   }
 

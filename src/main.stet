@@ -167,6 +167,16 @@ fn warp(take plan: Plan, frames: Path?) {
     }
   }
 
+  // Whole frames are never refused, and a short one only costs the rows that weren't ready.
+  claim if succeeds { not has_io_failed() }
+  claim every contents: List<u8> {
+    succeeds
+      or has_io_failed()
+      or not is_input(contents)
+      or (contents.size % frame_bytes(grid) != 0
+        and io.printed() == filter.ready_output(old plan, contents))
+  }
+
   // Unless the input is empty, the peaks that are measured and reported are the planned ones.
   claim before report.peak_buffering(frame, peaks) {
     frame == grid.frame and (peaks == (old plan).peaks() or filter.warp_frames returned 0)
@@ -186,6 +196,10 @@ fn warp(take plan: Plan, frames: Path?) {
 // Whether these are the bytes of the file or the standard input that was opened.
 spec fn is_input(contents: [u8]) -> Bool {
   any io.reader_or_stdin returned input { io.holds(input.name, contents) }
+}
+
+spec fn has_io_failed() -> Bool {
+  io.reader_or_stdin failed _ or io.Reader.fill failed _ or Stdout.flush returned :failed(_)
 }
 
 fn explain(stopped: filter.Stopped) -> Failure {

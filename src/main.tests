@@ -151,6 +151,22 @@ test "a frame that's cut short is an error, after the rows that were ready" with
   })
 }
 
+test "wherever the input ends, just the model's ready rows are out" (sample: Sample, cut: u16)
+    with scenarios {
+  frames = sample.frames(2)
+  (frame_size, row_size) = (frames[0].size, 3 * sample.width)
+  received = Int(cut) % frame_size
+  ready = model.timeline(sample.grid()).ready_after.count(newest => newest < received / row_size)
+  expected = frames.flat_map(each => model.warp(sample.grid(), each))
+  with_tool(() => {
+    write_file("grid", file_text(sample.grid()))
+    write_file("frames", frames[0] + frames[1][..received])
+    process = start_command("warp grid frames")
+    expect process.wait_for_exit(1m) == if received == 0 { 0 } else { 2 }
+    expect process.stdout_bytes() == expected[..frame_size + ready * row_size]
+  })
+}
+
 test "a reader that goes away ends the tool with 141" with scenarios {
   with_tool(() => {
     write_file("one", frame)

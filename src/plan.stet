@@ -105,6 +105,17 @@ pub fn Plan.peaks(self) -> [Int; 3] {
   [@peak_rows(:red), @peak_rows(:green), @peak_rows(:blue)]
 }
 
+// How many output rows can be written once some source rows have been read.
+pub spec fn Plan.rows_ready(self, rows_read: Int) -> Int {
+  opaque
+
+  claim result >= 0
+  claim if rows_read == 0 { result == 0 }
+  claim if rows_read == @grid.frame.height { result == rows_read }
+
+  @ready_after.count(newest => newest < rows_read)
+}
+
 pub spec fn Plan.last_use(self, color: Color, row: Int) -> Int {
   @colors[Int(color)].last_use.get(row) else unused
 }
