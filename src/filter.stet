@@ -61,6 +61,11 @@ pub fn warp_frames(edit stream: Stream, edit input: io.Reader) -> Int fails Stop
     }
   }
 
+  // It never succeeds with output that hasn't been checked for loss.
+  claim if succeeds {
+    after Stdout.write returned _ { Stdout.flush returned :done }
+  }
+
   var count = 0
   while wait_for(edit input, 1) > 0 {
     invariant identical(stream.plan, old stream.plan) and stream.is_between_frames()
@@ -111,6 +116,16 @@ fn warp_frame(edit stream: Stream, edit input: io.Reader) fails Stopped {
       rows_read = (contents.size - start) / (3 * grid.frame.width)
       contents.size < start + frame_bytes(grid)
         and io.printed() == ready_rows(old stream.plan, frame_at(grid, contents, start), rows_read)
+    }
+  }
+
+  // It waits for one row at a time, and only once every row that's ready has been written.
+  claim before io.Reader.fill(_, size) { size <= 3 * grid.frame.width }
+  claim never uses io.Reader.fill except [read_row]
+  claim before read_row(reader, _, y) {
+    reader.position() == start + y * 3 * grid.frame.width and every contents: List<u8> {
+      not is_reading(reader, contents)
+        or io.printed() == ready_rows(old stream.plan, frame_at(grid, contents, start), y)
     }
   }
 

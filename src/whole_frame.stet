@@ -173,9 +173,32 @@ pub proof fn identity_changes_nothing(output: [u8], grid: Grid, frame: [List<u8>
   require is_warped_row(output, grid, frame, y)
   claim output == frame[y]
 
-  prove every at in 0..output.size { output[at] == frame[y][at] } by {
-    color = color_at(at)
-    identity_samples_in_place(grid, color, at / 3, y)
-    whole_pixel_is_unblended(plane_of(frame, color), at / 3, y)
+  warped_row_is_unique(output, grid, frame, y)
+  identity_returns_a_row(grid, frame, y)
+}
+
+pub proof fn identity_returns_the_input(grid: Grid, input: [u8], count: Int) {
+  require is_identity(grid), count >= 0, count * frame_bytes(grid) <= input.size
+  claim warped_frames(grid, input, count) == input[..count * frame_bytes(grid)]
+
+  if count > 0 {
+    identity_returns_the_input(grid, input, count - 1)
+    frames_grow_by_one(grid, input, count - 1)
+    identity_returns_the_rows(grid, input, (count - 1) * frame_bytes(grid), grid.frame.height)
   }
+}
+
+// A frame comes out just as it would alone, whatever comes before or after it.
+pub proof fn frames_never_bleed(grid: Grid, input: [u8], index: Int) {
+  spec start = index * frame_bytes(grid)
+
+  require index >= 0, start + frame_bytes(grid) <= input.size
+
+  claim warped_frames(grid, input, index + 1)
+    == warped_frames(grid, input, index)
+      + warped_frames(grid, input[start..start + frame_bytes(grid)], 1)
+
+  frames_grow_by_one(grid, input, index)
+  frames_grow_by_one(grid, input[start..start + frame_bytes(grid)], 0)
+  frame_is_its_own_bytes(grid, input, start)
 }

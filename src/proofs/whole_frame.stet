@@ -1,4 +1,4 @@
-// Why an identity grid changes nothing.
+// Why an identity grid changes nothing, and how rows and frames add up to a whole output.
 part of whole_frame
 
 proof fn identity_samples_in_place(grid: Grid, color: Color, x: Int, y: Int) {
@@ -44,4 +44,60 @@ pub proof fn frame_grows_by_a_row(grid: Grid, input: [u8], start: Int, y: Int) {
   spec frame = frame_at(grid, input, start)
   claim is_frame(frame, grid)
   claim frame[..y + 1] == frame[..y] + [row_at(grid, input, start + y * 3 * grid.frame.width)]
+}
+
+proof fn frames_grow_by_one(grid: Grid, input: [u8], count: Int) {
+  require count >= 0
+
+  spec frame = frame_at(grid, input, count * frame_bytes(grid))
+  claim warped_frames(grid, input, count + 1)
+    == warped_frames(grid, input, count) + warped_rows(grid, frame, 0, grid.frame.height)
+}
+
+proof fn identity_returns_the_rows(grid: Grid, input: [u8], start: Int, end: Int) {
+  require is_identity(grid),
+    0 <= start <= input.size - frame_bytes(grid),
+    0 <= end <= grid.frame.height
+
+  spec frame = frame_at(grid, input, start)
+  claim warped_rows(grid, frame, 0, end) == input[start..start + end * 3 * grid.frame.width]
+
+  if end > 0 {
+    identity_returns_the_rows(grid, input, start, end - 1)
+    identity_returns_a_row(grid, frame, end - 1)
+    row_is_a_slice(grid, input, start, end - 1)
+    warped_rows_join(grid, frame, end - 1, end)
+  }
+}
+
+proof fn identity_returns_a_row(grid: Grid, frame: [List<u8>], y: Int) {
+  require is_identity(grid), is_frame(frame, grid), 0 <= y < grid.frame.height
+  claim warped_row(grid, frame, y) == frame[y]
+
+  prove every at in 0..frame[y].size { warped_row(grid, frame, y)[at] == frame[y][at] } by {
+    identity_samples_in_place(grid, color_at(at), at / 3, y)
+    whole_pixel_is_unblended(plane_of(frame, color_at(at)), at / 3, y)
+  }
+}
+
+proof fn row_is_a_slice(grid: Grid, input: [u8], start: Int, y: Int) {
+  require 0 <= start <= input.size - frame_bytes(grid), 0 <= y < grid.frame.height
+
+  spec size = 3 * grid.frame.width
+  claim 0 <= y * size <= frame_bytes(grid) - size
+  claim frame_at(grid, input, start)[y] == input[start + y * size..start + y * size + size]
+}
+
+proof fn frame_is_its_own_bytes(grid: Grid, input: [u8], start: Int) {
+  require 0 <= start <= input.size - frame_bytes(grid)
+
+  spec alone = input[start..start + frame_bytes(grid)]
+  claim frame_at(grid, input, start) == frame_at(grid, alone, 0)
+
+  prove every y in 0..grid.frame.height {
+    frame_at(grid, input, start)[y] == frame_at(grid, alone, 0)[y]
+  } by {
+    row_is_a_slice(grid, input, start, y)
+    row_is_a_slice(grid, alone, 0, y)
+  }
 }
