@@ -67,11 +67,38 @@ test "the schedule says when each row is written and discarded" with scenarios {
   })
 }
 
+test "the schedule matches the model's" (sample: Sample) with scenarios {
+  with_tool(() => {
+    write_file("grid", file_text(sample.grid()))
+    expect run_command("plan grid --schedule").stdout.lines()[1..].join("\n")
+      == model.schedule(sample.grid())
+  })
+}
+
 test "a grid that's missing or malformed is explained" with scenarios {
   with_tool(() => {
     expect run_command("plan gone") == failure(2, "gone: no such file or folder")
     expect run_command("plan bad")
       == failure(2, "bad: line 2: expected 'cell WIDTH HEIGHT', with whole numbers from 1 to 32768")
+  })
+}
+
+test "a bad grid is explained before any output" with scenarios {
+  (text, message) = each(
+    (
+      "",
+      "the file ends too soon: expected 'frame WIDTH HEIGHT', with whole numbers from 1 to 32768",
+    ),
+    ("frame 3 1\ncell 2 2\n0 0 0 0 0 0", "expected 2 rows of 3 nodes, but found 1 in all"),
+    (
+      "frame 1 1\ncell 1 1\n0 0 0 0 0 1000000.001",
+      "line 3: expected x and y for red, green and blue: six numbers within 1000000 of 0",
+    ),
+  )
+
+  with_tool(() => {
+    write_file("grid", text)
+    expect run_command("warp grid", input: frame) == failure(2, "grid: {message}")
   })
 }
 

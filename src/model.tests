@@ -74,6 +74,22 @@ pub fn timeline(grid: Grid) -> Timeline {
   Timeline { ready_after, peak_rows }
 }
 
+// The schedule, without its header. A source row goes once no later output row samples it.
+pub fn schedule(grid: Grid) -> Text {
+  wanted = List.filled_by(3, color => sampled_rows(grid, color))
+  var lines = List<Text>()
+  for y, newest in timeline(grid).ready_after {
+    discards = wanted.map(rows => {
+      finished = rows[y].keys().filter(row => not rows[y + 1..].any(later => later.has(row)))
+      finished.sorted().map(row => "{row}").join(" ")
+    })
+
+    lines.push("{y},{newest},{discards.join(",")}")
+  }
+
+  lines.join("\n")
+}
+
 // Warps a frame that's all in memory.
 pub fn warp(grid: Grid, frame: [u8]) -> List<u8> {
   width = grid.frame.width
