@@ -195,7 +195,6 @@ fn warp_row(edit stream: Stream, row: [u8]) {
 
   proof ready_rows_are_written(stream)
   stream.push(row)
-  prove stream.rows_written == plan.rows_ready(stream.rows_read - 1)
   write_ready_rows(edit stream)
   proof ready_rows_are_written(stream)
 }

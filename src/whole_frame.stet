@@ -173,7 +173,7 @@ pub proof fn identity_changes_nothing(output: [u8], grid: Grid, frame: [List<u8>
   require is_warped_row(output, grid, frame, y)
   claim output == frame[y]
 
-  warped_row_is_unique(output, grid, frame, y)
+  warped_row_is_unique(output, grid, frame, y)  // So it's enough to look at warped_row.
   identity_returns_a_row(grid, frame, y)
 }
 
@@ -183,7 +183,6 @@ pub proof fn identity_returns_the_input(grid: Grid, input: [u8], count: Int) {
 
   if count > 0 {
     identity_returns_the_input(grid, input, count - 1)
-    frames_grow_by_one(grid, input, count - 1)
     identity_returns_the_rows(grid, input, (count - 1) * frame_bytes(grid), grid.frame.height)
   }
 }
@@ -198,7 +197,5 @@ pub proof fn frames_never_bleed(grid: Grid, input: [u8], index: Int) {
     == warped_frames(grid, input, index)
       + warped_frames(grid, input[start..start + frame_bytes(grid)], 1)
 
-  frames_grow_by_one(grid, input, index)
-  frames_grow_by_one(grid, input[start..start + frame_bytes(grid)], 0)
   frame_is_its_own_bytes(grid, input, start)
 }

@@ -43,11 +43,7 @@ proof fn padding_is_exact(count: Int, exponent: Int) {
 
   prove Int(10).power(places) == billion
 
-  if exponent >= 0 {
-    power_of_sum(10, exponent, places)
-  } else {
-    power_of_sum(10, exponent + places, -exponent)
-  }
+  if exponent < 0 { power_of_sum(10, exponent + places, -exponent) }
 }
 
 proof fn dropping_truncates(digits: [u8], exponent: Int, kept: Int) {
@@ -58,8 +54,6 @@ proof fn dropping_truncates(digits: [u8], exponent: Int, kept: Int) {
     every digit in digits[kept..] { digit == '0' },
     scaled(value_of_digits(digits, 10), exponent),
   )
-
-  prove Int(10).power(places) == billion
 
   power_of_sum(10, -exponent - places, places)
   power_grows_with_exponent(10, digits.size - kept, -exponent - places)

@@ -6,18 +6,8 @@ proof fn ready_rows_are_written(stream: Stream) {
   claim stream.rows_written == stream.plan.rows_ready(stream.rows_read)
 
   ready_after = stream.plan.ready_after
-  prove every y in stream.rows_written..ready_after.size { ready_after[y] >= stream.rows_read } by {
-    waits_never_fall(stream.plan, stream.rows_written, y)
-  }
 
   count_is_the_boundary(ready_after, stream.rows_read, stream.rows_written)
-}
-
-proof fn waits_never_fall(plan: Plan, first: Int, last: Int) {
-  require 0 <= first <= last < plan.ready_after.size
-  claim plan.ready_after[first] <= plan.ready_after[last]
-
-  if first < last { waits_never_fall(plan, first, last - 1) }
 }
 
 proof fn count_is_the_boundary(ready_after: [Int], rows_read: Int, end: Int) {
@@ -57,7 +47,5 @@ proof fn short_frame_is_the_last(plan: Plan, count: Int) {
           == warped_frames(grid, contents, count)
             + ready_rows(plan, frame_at(grid, contents, start), rows_read)
     }
-  } by {
-    prove contents.size / frame_bytes(grid) == count
   }
 }

@@ -26,10 +26,6 @@ proof fn whole_pixel_is_unblended(plane: [List<u8>], x: Int, y: Int) {
 pub proof fn warped_row_is_unique(output: [u8], grid: Grid, frame: [List<u8>], y: Int) {
   require is_warped_row(output, grid, frame, y)
   claim output == warped_row(grid, frame, y)
-
-  prove every at in 0..output.size { output[at] == warped_row(grid, frame, y)[at] } by {
-    prove at == 3 * (at / 3) + Int(color_at(at))
-  }
 }
 
 pub proof fn warped_rows_join(grid: Grid, frame: [List<u8>], middle: Int, end: Int) {
@@ -46,14 +42,6 @@ pub proof fn frame_grows_by_a_row(grid: Grid, input: [u8], start: Int, y: Int) {
   claim frame[..y + 1] == frame[..y] + [row_at(grid, input, start + y * 3 * grid.frame.width)]
 }
 
-proof fn frames_grow_by_one(grid: Grid, input: [u8], count: Int) {
-  require count >= 0
-
-  spec frame = frame_at(grid, input, count * frame_bytes(grid))
-  claim warped_frames(grid, input, count + 1)
-    == warped_frames(grid, input, count) + warped_rows(grid, frame, 0, grid.frame.height)
-}
-
 proof fn identity_returns_the_rows(grid: Grid, input: [u8], start: Int, end: Int) {
   require is_identity(grid),
     0 <= start <= input.size - frame_bytes(grid),
@@ -66,7 +54,6 @@ proof fn identity_returns_the_rows(grid: Grid, input: [u8], start: Int, end: Int
     identity_returns_the_rows(grid, input, start, end - 1)
     identity_returns_a_row(grid, frame, end - 1)
     row_is_a_slice(grid, input, start, end - 1)
-    warped_rows_join(grid, frame, end - 1, end)
   }
 }
 
@@ -93,11 +80,4 @@ proof fn frame_is_its_own_bytes(grid: Grid, input: [u8], start: Int) {
 
   spec alone = input[start..start + frame_bytes(grid)]
   claim frame_at(grid, input, start) == frame_at(grid, alone, 0)
-
-  prove every y in 0..grid.frame.height {
-    frame_at(grid, input, start)[y] == frame_at(grid, alone, 0)[y]
-  } by {
-    row_is_a_slice(grid, input, start, y)
-    row_is_a_slice(grid, alone, 0, y)
-  }
 }
