@@ -24,7 +24,7 @@ The frames go to standard output, and the report to standard error:
 | `plan GRID --schedule` | Prints CSV instead: the source row that each output row waits for, and the rows that each color discards after it. |
 | `--max-rows N`, `--max-rows R,G,B` | Refuses a grid if any color needs more rows than that. |
 
-It exits with 1 if the grid needs too many rows, 2 for a bad command line, grid or frame, and 101 if the output couldn't be written.
+It exits with 1 if the grid needs too many rows, 2 for a bad command line, grid or frame, 101 if the output couldn't be written, and 141 if its reader went away.
 
 ## Frames and grids
 
@@ -49,27 +49,43 @@ Nodes go left to right and then top to bottom, one to a line. There are ceil(fra
 2. A pixel's source point is interpolated bilinearly from its cell's four nodes, and rounded once, to the nearest 1/256. A half goes up.
 3. Its value is interpolated bilinearly from the four source pixels around that point, and rounded once, to a byte. A half goes up. Pixels outside the frame are black, and there's no gamma correction.
 
-src/whole_frame.stet defines steps 2 and 3 for a frame that's all in memory.
+src/whole_frame.stet defines steps 2 and 3 for a frame that's all in memory. src/filter.stet has the loop that `warp` runs, and `stet doc src/filter.stet --code` prints it without its proofs.
 
 ## What's proved
 
-These hold of the planner and the stream, for every grid and all pixels:
+Of the commands, for every grid and every input:
 
-- Each streamed row is exactly the one that whole-frame processing gives. Rows come in order, and all are ready by the time the frame has been read.
-- An identity grid changes nothing.
-- A row depends only on its own frame, and the buffers are empty between frames.
+- If `warp` succeeds, its input was a whole number of frames, and its output is exactly what whole-frame processing gives: every row of every frame, once and in order, and nothing else.
+- So an identity grid returns the input, and each frame comes out just as it would alone.
+- Before it waits for a source row, `warp` has written every row that's ready.
+- Given a grid that's accepted, `warp` fails only if the input can't be opened or read, output is lost, or the input ends inside a frame. In that last case, it has written the frames before, and just the rows of the short one that were ready.
+- After one frame or more, the peaks that `warp` measures and puts in its report are exactly the planned ones, which `plan` puts in its own.
+- A grid that has been read is refused, with exit code 1 and nothing on standard output, if a color's planned peak is above `--max-rows`. Otherwise it's accepted.
+
+Of the planner and the stream:
+
 - A row is ready as soon as its frame has begun, the rows above it are out, and the source rows that it samples have arrived.
-- Each color holds just the source rows that it's still going to sample. The planned peak is the most that this comes to, and is never exceeded.
-- Planning and streaming can't overflow, or read a row that isn't held. No grid text can crash the parser, short of running out of memory.
+- Each color holds just the source rows that it's still going to sample, so none between frames. The planned peak is the most that this comes to, and is never exceeded.
+- Planning and streaming can't overflow, or read a row that isn't held.
 
-Of the commands, it's proved that neither writes to standard output unless every color's planned peak is within `--max-rows`, and that the limit's check refuses no plan that's within it.
+Of the grid file:
+
+- A coordinate is accepted just when it's a number whose exact value is in range, and is rounded as step 1 says, however many digits it has.
+- No grid text can crash the parser.
+
+### Where the proofs stop
+
+- They go from the bytes that the standard library's reader gives to those that are put in standard output's buffer, and assume that the input doesn't change while it's read.
+- They don't say how much has been written when a read or a write fails.
+- They don't say that a command finishes, or has enough memory. Outside the planner, the stream and the parser, any arithmetic or index that the compiler can't show to be safe is checked at run time.
 
 ## What's only tested
 
-- Reading the grid file and the options, and the text of the report and the schedule.
-- The loop that passes rows from the input to the stream, and from there to the output. Each row's size is checked at run time.
-- That the peak which `warp` measures reaches the planned one.
+- Reading the options, and the rest of the grid file: its lines, its header, the order of its nodes and colors, and the standard library's splitting of a number into sign, digits and exponent.
+- Turning the peaks into the report's text, with its bytes, total and percentage. So are the printed count of frames, the schedule's CSV and the error messages.
+- That buffered rows reach a pipe while the input is still arriving.
+- The exit codes other than 0 and 1.
 
-The tests compare pixels, timing and peaks with a slow model, on generated grids. slow/largest.sh runs the largest frames.
+The tests compare pixels, timing, peaks, schedules and limits with a slow model, on generated grids. slow/largest.sh runs the largest frames.
 
 On one core, a 2160x2160 frame takes about 0.1 s. A 32768x32768 frame of 3 GiB takes about 40 s through a lens like the example's, in 161 MB.
