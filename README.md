@@ -82,7 +82,8 @@ Of the grid file:
 ## What's only tested
 
 - Reading the options, and the rest of the grid file: its lines, its header, the order of its nodes and colors, and the standard library's splitting of a number into sign, digits and exponent.
-- Turning the peaks into the report's text, with its bytes, total and percentage. So are the printed count of frames, the schedule's CSV and the error messages.
+- Turning the peaks into the report's text, with its bytes, total and percentage.
+- The printed count of frames, the schedule's CSV and the error messages.
 - That buffered rows reach a pipe while the input is still arriving.
 - The exit codes other than 0 and 1.
 

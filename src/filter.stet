@@ -61,6 +61,9 @@ pub fn warp_frames(edit stream: Stream, edit input: io.Reader) -> Int fails Stop
     }
   }
 
+  // It never waits for more than one row, even between frames.
+  claim before io.Reader.fill(_, size) { size <= 3 * grid.frame.width }
+
   // It never succeeds with output that hasn't been checked for loss.
   claim if succeeds {
     after Stdout.write returned _ { Stdout.flush returned :done }
@@ -119,8 +122,7 @@ fn warp_frame(edit stream: Stream, edit input: io.Reader) fails Stopped {
     }
   }
 
-  // It waits for one row at a time, and only once every row that's ready has been written.
-  claim before io.Reader.fill(_, size) { size <= 3 * grid.frame.width }
+  // It waits for a row only once every row that's ready has been written.
   claim never uses io.Reader.fill except [read_row]
   claim before read_row(reader, _, y) {
     reader.position() == start + y * 3 * grid.frame.width and every contents: List<u8> {
