@@ -203,6 +203,16 @@ test "a reader that goes away ends the tool with 141" with scenarios {
   })
 }
 
+test "a report that's lost is an error, after all of the frames" with scenarios {
+  with_tool(() => {
+    Stderr.write.answer_next(:failed(:full))
+    expect run_command("warp shift", input: frame) == CommandResult {
+      ..failure(101, "the output is incomplete: standard error: the disk is full"),
+      stdout: shifted_frame.utf8_lossy(),
+    }
+  })
+}
+
 test "a grid that needs too many rows is refused before any output" with scenarios {
   command = each("plan", "warp")
   (limit, needs) = each(

@@ -61,6 +61,10 @@ if [ -w /dev/full ]; then
   done
 
   expect_exit 101 sh -c '"$PROGRAM" plan pixel.grid > /dev/full'
+
+  # The report is output too. If it's lost, the frames are still whole.
+  expect_exit 101 sh -c '"$PROGRAM" warp identity.grid two.rgb 2> /dev/full'
+  cmp two.rgb out
 fi
 
 expect_exit 0 "$PROGRAM" plan flip.grid
