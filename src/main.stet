@@ -78,6 +78,10 @@ fn run(command: Command) {
     }
   }
 
+  // A command never succeeds after losing something that it wrote to standard error. The runtime
+  // only sees to that for standard output.
+  claim if succeeds { Stderr.write never returned :failed(_) }
+
   // Nothing else is a reason to fail, and only a plan that doesn't fit is blamed on its rows.
   claim fails == (is_over(command.max_rows()) or read_grid failed _ or warp failed _)
   claim (fails Failure { problem: :too_many_rows, .. }) == is_over(command.max_rows())
