@@ -21,4 +21,5 @@
 - A source row whose weight is zero isn't needed, so an identity grid takes one row of each color, and not two.
 - `warp` reports what it really held, so empty input succeeds with 0 frames and peaks of 0.
 - Input that ends inside a frame is an error, with no report. The rows that were ready have already been written.
+- A report that can't be written fails `warp`, though all of its frames are out by then. To do without the report, send standard error to /dev/null, and don't close it.
 - The schedule counts rows from 0. A source row that's missing from a color's discards is never stored for that color.

@@ -24,7 +24,7 @@ The frames go to standard output, and the report to standard error:
 | `plan GRID --schedule` | Prints CSV instead: the source row that each output row waits for, and the rows that each color discards after it. |
 | `--max-rows N`, `--max-rows R,G,B` | Refuses a grid if any color needs more rows than that. |
 
-It exits with 1 if the grid needs too many rows, 2 for a bad command line, grid or frame, 101 if the output couldn't be written, and 141 if its reader went away.
+It exits with 1 if the grid needs too many rows, 2 for a bad command line, grid or frame, 101 if the output or the report couldn't be written, and 141 if standard output's reader went away.
 
 ## Frames and grids
 
@@ -58,8 +58,9 @@ Of the commands, for every grid and every input:
 - If `warp` succeeds, its input was a whole number of frames, and its output is exactly what whole-frame processing gives: every row of every frame, once and in order, and nothing else.
 - So an identity grid returns the input, and each frame comes out just as it would alone.
 - Before it waits for a source row, `warp` has written every row that's ready.
-- Given a grid that's accepted, `warp` fails only if the input can't be opened or read, output is lost, or the input ends inside a frame. In that last case, it has written the frames before, and just the rows of the short one that were ready.
+- Given a grid that's accepted, `warp` fails only if the input can't be opened or read, output or the report is lost, or the input ends inside a frame. In that last case, it has written the frames before, and just the rows of the short one that were ready.
 - After one frame or more, the peaks that `warp` measures and puts in its report are exactly the planned ones, which `plan` puts in its own.
+- `warp` never succeeds after a write of its frames or its report has failed.
 - A grid that has been read is refused, with exit code 1 and nothing on standard output, if a color's planned peak is above `--max-rows`. Otherwise it's accepted.
 
 Of the planner and the stream:

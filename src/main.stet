@@ -165,7 +165,7 @@ fn warp(take plan: Plan, frames: Path?) {
 
   // The output is every row of every frame, warped, once and in order, and nothing else.
   claim every contents: List<u8> {
-    if succeeds and is_input(contents) {
+    if (succeeds or is_report_lost()) and is_input(contents) {
       contents.size % frame_bytes(grid) == 0
         and io.printed() == warped_frames(grid, contents, contents.size / frame_bytes(grid))
     }
@@ -186,15 +186,24 @@ fn warp(take plan: Plan, frames: Path?) {
     frame == grid.frame and (peaks == (old plan).peaks() or filter.warp_frames returned 0)
   }
 
-  claim after report.peak_buffering returned text { io.print_error(text) called }
-  claim report.peak_buffering.calls.size == Int(succeeds)
+  claim after report.peak_buffering returned text { print_report(_, text) called }
+  claim report.peak_buffering.calls.size == Int(succeeds or is_report_lost())
 
   var stream = Stream(plan)
   var input = io.reader_or_stdin(frames) catch e { fail bad_input("{e.unquoted()}") }
   frame_count = filter.warp_frames(edit stream, edit input) catch e { fail explain(e) }
 
-  io.print_error("warped {frame_count.with_noun("frame", "frames")}")
-  io.print_error(report.peak_buffering(stream.frame(), stream.peaks()))
+  print_report(frame_count, report.peak_buffering(stream.frame(), stream.peaks()))
+}
+
+// The report is part of the output, so it can't go by io.print_error, which ignores a failure.
+fn print_report(frame_count: Int, peaks: Str) {
+  claim any Stderr.write(bytes) returned _ { bytes.ends_with("{peaks}\n".bytes) }
+
+  text = "warped {frame_count.with_noun("frame", "frames")}\n" + "{peaks}\n"
+  if Stderr.write(text) is :failed(reason) {
+    fail explain(:unwritable(io.Error { path: "standard error", reason }))
+  }
 }
 
 // Whether these are the bytes of the file or the standard input that was opened.
@@ -203,8 +212,13 @@ spec fn is_input(contents: [u8]) -> Bool {
 }
 
 spec fn has_io_failed() -> Bool {
-  io.reader_or_stdin failed _ or io.Reader.fill failed _ or Stdout.flush returned :failed(_)
+  io.reader_or_stdin failed _
+    or io.Reader.fill failed _
+    or Stdout.flush returned :failed(_)
+    or is_report_lost()
 }
+
+spec fn is_report_lost() -> Bool { Stderr.write returned :failed(_) }
 
 fn explain(stopped: filter.Stopped) -> Failure {
   match stopped {
