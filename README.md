@@ -57,7 +57,7 @@ Of the commands, for every grid and every input:
 
 - If `warp` succeeds, its input was a whole number of frames, and its output is exactly what whole-frame processing gives: every row of every frame, once and in order, and nothing else.
 - So an identity grid returns the input, and each frame comes out just as it would alone.
-- Before it waits for a source row, `warp` has written every row that's ready.
+- Before it waits for a source row, `warp` has written every row that's ready, and flushed standard output. It never waits for more than that one row.
 - Given a grid that's accepted, `warp` fails only if the input can't be opened or read, output or the report is lost, or the input ends inside a frame. In that last case, it has written the frames before, and just the rows of the short one that were ready.
 - After one frame or more, the peaks that `warp` measures and puts in its report are exactly the planned ones, which `plan` puts in its own.
 - `warp` never succeeds after a write of its frames or its report has failed.
@@ -76,7 +76,7 @@ Of the grid file:
 
 ### Where the proofs stop
 
-- They go from the bytes that the standard library's reader gives to those that are put in standard output's buffer, and assume that the input doesn't change while it's read.
+- They go from the bytes that the standard library's reader gives to those that are handed to standard output, and assume that the input doesn't change while it's read.
 - They don't say how much has been written when a read or a write fails.
 - They don't say that a command finishes, or has enough memory. Outside the planner, the stream and the parser, any arithmetic or index that the compiler can't show to be safe is checked at run time.
 
@@ -85,7 +85,6 @@ Of the grid file:
 - Reading the options, and the rest of the grid file: its lines, its header, the order of its nodes and colors, and the standard library's splitting of a number into sign, digits and exponent.
 - Turning the peaks into the report's text, with its bytes, total and percentage.
 - The printed count of frames, the schedule's CSV and the error messages.
-- That buffered rows reach a pipe while the input is still arriving.
 - The exit codes other than 0 and 1.
 
 The tests compare pixels, timing, peaks, schedules and limits with a slow model, on generated grids. slow/largest.sh runs the largest frames.

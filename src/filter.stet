@@ -62,7 +62,13 @@ pub fn warp_frames(edit stream: Stream, edit input: io.Reader) -> Int fails Stop
   }
 
   // It never waits for more than one row, even between frames.
+  claim never uses Stdin except [io.Reader.fill]
   claim before io.Reader.fill(_, size) { size <= 3 * grid.frame.width }
+
+  // No row is left in standard output's buffer while it waits.
+  claim before io.Reader.fill(reader, size) {
+    reader.buffered().size >= size or after Stdout.write returned _ { Stdout.flush returned :done }
+  }
 
   // It never succeeds with output that hasn't been checked for loss.
   claim if succeeds {
@@ -254,6 +260,11 @@ fn read_row(edit input: io.Reader, grid: Grid, y: Int) -> List<u8> fails Stopped
     if (fails :cut_short(_, _)) and is_reading(input, contents) {
       contents.size < (old input).position() + 3 * grid.frame.width
     }
+  }
+
+  // It doesn't wait for anything past its own row.
+  claim before io.Reader.fill(reader, wanted) {
+    reader.position() + wanted <= (old input).position() + 3 * grid.frame.width
   }
 
   size = grid.frame.width * bytes_per_pixel

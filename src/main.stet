@@ -47,6 +47,7 @@ type Failure { problem: Problem, message: Text }
 fn main() -> u8 {
   // A valid command line is run once, and the exit code tells how that ended.
   claim never uses Stdout except [cli.read, cli.report, run]
+  claim never uses Stdin except [io.reader_or_stdin, filter.warp_frames]
   claim run.calls.size <= 1
   claim after cli.read<Command> returned command { run(command) called }
   claim if run returned _ { result == 0 }
