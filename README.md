@@ -60,6 +60,7 @@ Of the commands, for every grid and every input:
 - Before it waits for a source row, `warp` has written every row that's ready, and flushed standard output. It never waits for more than that one row.
 - Given a grid that's accepted, `warp` fails only if the input can't be opened or read, output or the report is lost, or the input ends inside a frame. In that last case, it has written the frames before, and just the rows of the short one that were ready.
 - After one frame or more, the peaks that `warp` measures and puts in its report are exactly the planned ones, which `plan` puts in its own.
+- `plan` prints its report or its schedule, once, and nothing else.
 - `warp` never succeeds after a write of its frames or its report has failed.
 - A grid that has been read is refused, with exit code 1 and nothing on standard output, if a color's planned peak is above `--max-rows`. Otherwise it's accepted.
 

@@ -151,6 +151,11 @@ fn print_plan(plan: Plan, as_schedule: Bool) {
   claim after report.peak_buffering returned text { Console.print(text) called }
   claim report.peak_buffering.calls.size == Int(not as_schedule)
 
+  // It prints the schedule or the report, and nothing else.
+  claim never uses Stdout except [Console.print]
+  claim Console.print.calls.size == 1
+  claim if as_schedule { Console.print(report.schedule(plan)) called }
+
   if as_schedule {
     Console.print(report.schedule(plan))
   } else {
