@@ -62,24 +62,23 @@ Of the commands, for every grid and every input:
 - After one frame or more, the peaks that `warp` measures and puts in its report are exactly the planned ones, which `plan` puts in its own.
 - `plan` prints its report or its schedule, once, and nothing else.
 - `warp` never succeeds after a write of its frames or its report has failed.
+- No command line, grid or frame can make either one overflow, read a row that isn't held, or panic in any other way.
 - A grid that has been read is refused, with exit code 1 and nothing on standard output, if a color's planned peak is above `--max-rows`. Otherwise it's accepted.
 
 Of the planner and the stream:
 
 - A row is ready as soon as its frame has begun, the rows above it are out, and the source rows that it samples have arrived.
 - Each color holds just the source rows that it's still going to sample, so none between frames. The planned peak is the most that this comes to, and is never exceeded.
-- Planning and streaming can't overflow, or read a row that isn't held.
 
 Of the grid file:
 
 - A coordinate is accepted just when it's a number whose exact value is in range, and is rounded as step 1 says, however many digits it has.
-- No grid text can crash the parser.
 
 ### Where the proofs stop
 
 - They go from the bytes that the standard library's reader gives to those that are handed to standard output, and assume that the input doesn't change while it's read.
 - They don't say how much has been written when a read or a write fails.
-- They don't say that a command finishes, or has enough memory. Outside the planner, the stream and the parser, any arithmetic or index that the compiler can't show to be safe is checked at run time.
+- They don't say that a command finishes, or has enough memory.
 
 ## What's only tested
 

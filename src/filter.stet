@@ -245,6 +245,7 @@ fn write_ready_rows(edit stream: Stream) {
 }
 
 fn read_row(edit input: io.Reader, grid: Grid, y: Int) -> List<u8> fails Stopped {
+  proved require 0 <= y < grid.frame.height
   claim input.name == old input.name and input.end == old input.end
   claim if succeeds {
     result.size == 3 * grid.frame.width and input.position() == (old input).position() + result.size

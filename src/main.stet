@@ -1,4 +1,6 @@
 // The command line. Only this module and filter.stet read or write anything.
+must not panic
+
 import cli
 import io
 import system
@@ -204,6 +206,7 @@ fn warp(take plan: Plan, frames: Path?) {
 
 // The report is part of the output, so it can't go by io.print_error, which ignores a failure.
 fn print_report(frame_count: Int, peaks: Str) {
+  claim fails == is_report_lost()
   claim any Stderr.write(bytes) returned _ { bytes.ends_with("{peaks}\n".bytes) }
 
   text = "warped {frame_count.with_noun("frame", "frames")}\n" + "{peaks}\n"

@@ -3,6 +3,8 @@ import ./picture { Color, Extent, bytes_per_pixel }
 import ./plan { Plan }
 
 pub fn peak_buffering(frame: Extent, peaks: [Int; 3]) -> Text {
+  proved require every rows in peaks { 0 <= rows <= frame.height }
+
   var lines: List<Text> = [table_line("color", "peak rows", "bytes")], total = 0
   for color in Color.all {
     rows = peaks[Int(color)]
