@@ -69,20 +69,23 @@ Of the planner and the stream:
 
 - A row is ready as soon as its frame has begun, the rows above it are out, and the source rows that it samples have arrived.
 - Each color holds just the source rows that it's still going to sample, so none between frames. The planned peak is the most that this comes to, and is never exceeded.
+- Planning finishes, and so does taking in or drawing a row.
 
 Of the grid file:
 
 - A coordinate is accepted just when it's a number whose exact value is in range, and is rounded as step 1 says, however many digits it has.
+- A line's words make a node just when they're six such coordinates, which are x and y for red, green and blue.
+- Parsing finishes.
 
 ### Where the proofs stop
 
 - They go from the bytes that the standard library's reader gives to those that are handed to standard output, and assume that the input doesn't change while it's read.
 - They don't say how much has been written when a read or a write fails.
-- They don't say that a command finishes, or has enough memory.
+- They don't say that a whole command finishes, since its input may never end, or that it has enough memory.
 
 ## What's only tested
 
-- Reading the options, and the rest of the grid file: its lines, its header, the order of its nodes and colors, and the standard library's splitting of a number into sign, digits and exponent.
+- Reading the options, and the rest of the grid file: splitting it into lines and words, its header, gathering its nodes in order, and the standard library's splitting of a number into sign, digits and exponent.
 - Turning the peaks into the report's text, with its bytes, total and percentage.
 - The printed count of frames, the schedule's CSV and the error messages.
 - The exit codes other than 0 and 1.

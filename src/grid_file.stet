@@ -32,6 +32,8 @@ fn Line.description(self) -> Text {
 }
 
 pub fn parse(text: Str) -> Grid fails Invalid {
+  claim terminates
+
   var frame: Extent? = none, cell: Extent? = none, nodes = List<Node>()
   for index, line in text.trim_prefix("\u{feff}").lines() {
     (content, _) = line.cut('#')
@@ -64,6 +66,15 @@ fn parse_extent(keyword: Str, words: [Str]) -> Extent? {
 }
 
 fn parse_node(words: [Str]) -> Node? {
+  // A node is six coordinates: x and then y, for each color in order.
+  claim (result is not none)
+    == (words.size == 6 and every word in words { coordinate.parse(word) is not none })
+  claim if result is some(node) {
+    every at, point in node {
+      point.x == coordinate.parse(words[2 * at]) and point.y == coordinate.parse(words[2 * at + 1])
+    }
+  }
+
   [red_x, red_y, green_x, green_y, blue_x, blue_y] = words else return none
   [
     try parse_point(red_x, red_y),

@@ -75,6 +75,7 @@ pub spec fn are_grouped(discards: [List<Int>], last_use: [Int], end: Int) -> Boo
 
 pub fn Plan.new(take grid: Grid) -> Plan {
   claim result.grid == old grid
+  claim terminates
 
   red = scan(grid, :red)
   green = scan(grid, :green)

@@ -96,6 +96,7 @@ pub fn Stream.push(edit self, raw_row: [u8]) {
   }
 
   claim if (old self).has_reached_peak() { @has_reached_peak() }
+  claim terminates
 
   if @rows_read == @frame().height { @start_frame() }
   @store(raw_row)
@@ -106,6 +107,7 @@ pub fn Stream.pull(edit self) -> List<u8>? {
   claim identical(@plan, old @plan) and @received == old @received
   claim (result is not none) == (old self).has_ready_row()
   claim @rows_written == old @rows_written + Int(result is not none)
+  claim terminates
 
   // However the frame goes on, this is the row that warping all of it at once would give.
   claim if result is some(output) {
