@@ -5,6 +5,8 @@
 - **Must rows be discarded oldest first?** Taken as no, since the spec asks how *few* rows are needed: a row goes right after its last use, and one that's never sampled is never stored. A ring buffer could need more rows than are reported, if the grid skips rows or reverses their order.
 - **What lies outside the source frame?** Taken to be black, as is usual around a lens's image, and not a repeat of the edge.
 - **Does the hardware round as this does?** The spec gives no precision. README.md gives the arithmetic that was chosen.
+- **What if a file of frames changes while it's read?** It's read as far as it went when it was opened. So frames that a capture adds later are left out, with exit code 0, and only the count of frames shows it; pipe a live capture in instead. The alternative is to fail if the file has grown. One that shrinks is an error ("it's busy"), and other changes aren't noticed.
+- **Should `warp` refuse empty input?** Taken as no: it succeeds with 0 frames and peaks of 0, which is what it really held. But that's also what happens if the program that feeds it dies at once, or after `warp GRID a.rgb > a.rgb`, where the shell has already emptied the file.
 
 ## Rules that must always hold
 1. The streamed picture is, byte for byte, the one that I'd get by warping the whole frame at once.
@@ -19,7 +21,6 @@
 - A peak includes the row that has just arrived. It counts only source rows, and not the grid, the plan, the output row or the buffers for input and output.
 - The report's total adds up the three peaks, as separate buffers would need, even if they come at different times.
 - A source row whose weight is zero isn't needed, so an identity grid takes one row of each color, and not two.
-- `warp` reports what it really held, so empty input succeeds with 0 frames and peaks of 0.
 - Input that ends inside a frame is an error, with no report. The rows that were ready have already been written.
 - A report that can't be written fails `warp`, though all of its frames are out by then. To do without the report, send standard error to /dev/null, and don't close it.
 - The schedule counts rows from 0. A source row that's missing from a color's discards is never stored for that color.

@@ -88,6 +88,7 @@ Of the grid file:
 - Reading the options, and the rest of the grid file: splitting it into lines and words, its header, gathering its nodes in order, and the standard library's splitting of a number into sign, digits and exponent.
 - Turning the peaks into the report's text, with its bytes, total and percentage.
 - The printed count of frames, the schedule's CSV and the error messages.
+- What's written when a read fails, or a file grows or shrinks while it's read.
 - The exit codes other than 0 and 1.
 
 The tests compare pixels, timing, peaks, schedules and limits with a slow model, on generated grids. slow/largest.sh runs the largest frames.

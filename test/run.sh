@@ -49,6 +49,21 @@ expect_text sum '3211450306 921600'
 expect_exit 1 "$PROGRAM" warp "$lens" small.rgb --max-rows 28
 test ! -s out
 
+# Warps a copy of two.rgb, and runs a command once the output has begun. The frames are far larger
+# than a pipe, so most of them are still to be read.
+warp_during() {
+  cp two.rgb changing.rgb
+  { "$PROGRAM" warp identity.grid changing.rgb && echo 0 > code || echo $? > code; } \
+    | { dd bs=1 count=1 2> /dev/null; sh -c "$1"; cat; }
+  return "$(cat code)"
+}
+
+# A file is read as far as it went when it was opened, and it's an error if that much isn't there.
+expect_exit 0 warp_during 'cat two.rgb >> changing.rgb'
+cmp two.rgb out
+expect_exit 2 warp_during "truncate -s $((2160 * 2160 * 3)) changing.rgb"
+cmp changing.rgb out
+
 if [ -w /dev/full ]; then
   expect_exit 101 sh -c '"$PROGRAM" warp identity.grid two.rgb > /dev/full'
   expect_text err 'the output is incomplete'
