@@ -7,6 +7,7 @@
 - **Does the hardware round as this does?** The spec gives no precision. README.md gives the arithmetic that was chosen.
 - **What if a file of frames changes while it's read?** It's read as far as it went when it was opened. So frames that a capture adds later are left out, with exit code 0, and only the count of frames shows it; pipe a live capture in instead. The alternative is to fail if the file has grown. One that shrinks is an error ("it's busy"), and other changes aren't noticed.
 - **Should `warp` refuse empty input?** Taken as no: it succeeds with 0 frames and peaks of 0, which is what it really held. But that's also what happens if the program that feeds it dies at once, or after `warp GRID a.rgb > a.rgb`, where the shell has already emptied the file.
+- **Should a grid file have a size limit, or a mark at its end?** It has neither. It's read whole, so a video that's given as GRID by mistake is loaded before it's refused, and can use up the memory. And one that's cut off inside its very last number is accepted, with that number wrong. A limit or a required last line break would catch those, but refuse some grids that work today.
 
 ## Rules that must always hold
 1. The streamed picture is, byte for byte, the one that I'd get by warping the whole frame at once.
@@ -18,6 +19,8 @@
 
 ## Other rules that a user would notice
 - Without `--max-rows`, any grid is accepted, even one that needs the whole frame.
+- If `--max-rows` is given twice, the last one counts.
+- A grid has to be UTF-8, even in its comments. Lines end with LF or CR LF, and a byte-order mark is ignored.
 - A peak includes the row that has just arrived. It counts only source rows, and not the grid, the plan, the output row or the buffers for input and output.
 - The report's total adds up the three peaks, as separate buffers would need, even if they come at different times.
 - A source row whose weight is zero isn't needed, so an identity grid takes one row of each color, and not two.

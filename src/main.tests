@@ -78,6 +78,8 @@ test "the schedule matches the model's" (sample: Sample) with scenarios {
 test "a grid that's missing or malformed is explained" with scenarios {
   with_tool(() => {
     expect run_command("plan gone") == failure(2, "gone: no such file or folder")
+    write_file("latin", concat(["# 90", [0xb0], "\n", shift_grid]))
+    expect run_command("plan latin") == failure(2, "latin: it isn't UTF-8 text")
     expect run_command("plan bad")
       == failure(2, "bad: line 2: expected 'cell WIDTH HEIGHT', with whole numbers from 1 to 32768")
   })
@@ -114,6 +116,28 @@ test "warp reads a file or standard input, and reports its peak" with scenarios 
     expect run_command("warp shift", input: frame + frame) == expected
     expect run_command("warp shift -", input: frame + frame) == expected
     expect run_command("warp shift gone") == failure(2, "gone: no such file or folder")
+  })
+}
+
+// A long run damages this sample, so it has every part of the format.
+test "a grid may be spelled in any of the ways that the format allows" with scenarios {
+  lines = [
+    "\u{feff}# a 90\u{b0} lens",
+    "frame 2 4  # in pixels",
+    "cell\t2\t4",
+    "",
+    "0 -0      0.0 .5       0e9 2.",
+    "+2 0      2 5e-1       2 0.2E+1",
+    "0 004     0 4.500001   0 5.99999999999999999999#",
+    "2 4       2 4.5        2 6",
+  ]
+
+  with_tool(() => {
+    write_file("grid", lines.join(each("\n", "\r\n")))
+    expect run_command("warp grid --max-rows 3,3,1", input: frame) == CommandResult {
+      stdout: shifted_frame.utf8_lossy(),
+      stderr: "warped 1 frame\n{shift_report}",
+    }
   })
 }
 
@@ -229,7 +253,7 @@ test "a grid that needs too many rows is refused before any output" with scenari
 }
 
 test "a grid that just fits is accepted" with scenarios {
-  limit = each("3", "3,3,1")
+  limit = each("3", "3,3,1", "1 --max-rows 3")
   with_tool(() => {
     expect run_command("plan shift --max-rows {limit}") == CommandResult { stdout: shift_report }
     expect run_command("warp shift --max-rows {limit}", input: frame) == CommandResult {
