@@ -74,6 +74,62 @@ pub fn timeline(grid: Grid) -> Timeline {
   Timeline { ready_after, peak_rows }
 }
 
+// Tries each delay, until no row is due before a source row that it samples has arrived.
+pub fn least_delay(grid: Grid) -> Int {
+  var delay = 0
+  for color in 0..3 {
+    for y, rows in sampled_rows(grid, color) {
+      while rows.any(row => row > y + delay) { delay += 1 }
+    }
+  }
+
+  delay
+}
+
+pub data PacedRun {
+  written_before: List<Int>,  // for each source row of the run, how many rows were already out
+  peak_rows: [Int; 3],
+}
+
+// Acts out some frames at a steady pace, a tick at a time.
+pub fn paced_run(grid: Grid, delay: Int, blanking: Int, frames: Int) -> PacedRun {
+  height = grid.frame.height
+  wanted = List.filled_by(3, color => sampled_rows(grid, color))
+  var held = List<(Int, Int, Int)>()  // color, frame and row
+  var written = 0, written_before = List<Int>(), peak_rows = [0, 0, 0]
+  for tick in 0..frames * (height + blanking) + delay {
+    if scanned_at(tick, height, blanking, frames) is some((frame, row)) {
+      written_before.push(written)
+      for color in 0..3 {
+        if wanted[color].any(rows => rows.has(row)) { held.push((color, frame, row)) }
+      }
+    }
+
+    for color in 0..3 {
+      peak_rows[color] = max(peak_rows[color], held.count(each => each.0 == color))
+    }
+
+    if scanned_at(tick - delay, height, blanking, frames) is some((shown, y)) {
+      written += 1
+      held.retain(((color, frame, row)) => {
+        frame != shown or wanted[color][y + 1..].any(rows => rows.has(row))
+      })
+    }
+  }
+
+  PacedRun { written_before, peak_rows }
+}
+
+// Returns the frame and the row that a scan is on, some ticks after it began.
+fn scanned_at(tick: Int, height: Int, blanking: Int, frames: Int) -> (Int, Int)? {
+  for frame in 0..frames {
+    row = tick - frame * (height + blanking)
+    if 0 <= row < height { return (frame, row) }
+  }
+
+  none
+}
+
 // The schedule, without its header. A source row goes once no later output row samples it.
 pub fn schedule(grid: Grid) -> Text {
   wanted = List.filled_by(3, color => sampled_rows(grid, color))

@@ -1,6 +1,7 @@
-// Works out, from the grid alone, when each output row can be written and each source row
-// discarded.
+// Works out, from the grid and any pace, when each output row is written and each source row
+// discarded. Time counts in ticks from a frame's start, and source row r arrives at tick r.
 import ./grid { Grid }
+import ./pace { Pace }
 import ./picture { Color, Length, Point }
 import ./whole_frame { position_of, samples_row, touches_row }
 
@@ -10,11 +11,14 @@ const unused = -1
 pub type Plan {
   pub readonly grid: Grid,
   pub readonly ready_after: List<Int>,  // for each output row, the source row that it waits for
+  pub readonly pace: Pace?,
+  pub readonly due: List<Int>,  // for each output row, the tick at which it's written
   pub readonly colors: [ColorPlan; 3],
 }
   claim are_earliest_writes(@ready_after, @grid)
+  claim are_due_ticks(@due, @ready_after, @pace)
   claim every color: Color { are_last_uses(@colors[Int(color)].last_use, @grid, color) }
-  claim every color: Color { @colors[Int(color)].is_consistent(@ready_after) }
+  claim every color: Color { @colors[Int(color)].is_consistent(@due, @period()) }
 
 pub data ColorPlan {
   last_use: List<Int>,        // for each source row, the last output row that samples it
@@ -29,6 +33,21 @@ pub spec fn are_earliest_writes(ready_after: [Int], grid: Grid) -> Bool {
     0 <= previous <= newest < grid.frame.height
       and (every color: Color { samples_nothing_past(newest, grid, color, y) })
       and (newest == previous or any color: Color { samples_row(grid, color, y, newest) })
+  }
+}
+
+// A row is due at its turn in the pace, or else as soon as it's ready, but never before that.
+pub spec fn are_due_ticks(due: [Int], ready_after: [Int], pace: Pace?) -> Bool {
+  due.size == ready_after.size and every y, tick in due {
+    ready_after[y] <= tick <= y + due.size
+      and tick == if pace is some(steady) { y + steady.delay } else { ready_after[y] }
+  }
+}
+
+// Whether no output row would be due before a source row that it samples has arrived.
+pub spec fn is_enough_delay(delay: Int, grid: Grid) -> Bool {
+  every y in 0..grid.frame.height {
+    every color: Color { samples_nothing_past(y + delay, grid, color, y) }
   }
 }
 
@@ -54,10 +73,30 @@ spec fn are_last_uses_before(end: Int, last_use: [Int], grid: Grid, color: Color
 }
 
 // The discards and the peak are the ones that follow from the last uses.
-pub spec fn ColorPlan.is_consistent(self, ready_after: [Int]) -> Bool {
+pub spec fn ColorPlan.is_consistent(self, due: [Int], period: Int) -> Bool {
   are_grouped(@discards, @last_use, @last_use.size)
-    and (every y, newest in ready_after { rows_wanted(@last_use, newest + 1, y) <= @peak_rows })
-    and any y, newest in ready_after { rows_wanted(@last_use, newest + 1, y) == @peak_rows }
+    and is_peak(@peak_rows, last_ticks(@last_use, due), period)
+}
+
+// For each source row, the tick of its last use.
+pub spec fn last_ticks(last_use: [Int], due: [Int]) -> [Int] {
+  last_use.map(y => due.get(y) else unused)
+}
+
+// The count only rises as a source row arrives, so those are the ticks that matter.
+pub spec fn is_peak(peak_rows: Int, last_tick: [Int], period: Int) -> Bool {
+  (every tick in 0..last_tick.size { rows_in_run(last_tick, period, tick) <= peak_rows })
+    and any tick in 0..last_tick.size { rows_in_run(last_tick, period, tick) == peak_rows }
+}
+
+// In a run of frames, the rows of the frame before count too. Any older one is already out.
+pub spec fn rows_in_run(last_tick: [Int], period: Int, tick: Int) -> Int {
+  rows_in_frame(last_tick, tick) + rows_in_frame(last_tick, period + tick)
+}
+
+// How many of a frame's source rows have arrived by a tick, and are used in it or later.
+pub spec fn rows_in_frame(last_tick: [Int], tick: Int) -> Int {
+  last_tick[..(tick + 1).clamp(0, last_tick.size)].count(last => last >= tick)
 }
 
 // How many of the source rows that have been read are still to be used, once some output rows are
@@ -74,7 +113,7 @@ pub spec fn are_grouped(discards: [List<Int>], last_use: [Int], end: Int) -> Boo
 }
 
 pub fn Plan.new(take grid: Grid) -> Plan {
-  claim result.grid == old grid
+  claim result.grid == old grid and result.pace is none
   claim terminates
 
   red = scan(grid, :red)
@@ -83,19 +122,51 @@ pub fn Plan.new(take grid: Grid) -> Plan {
   ready_after = waits(red.deepest_row, green.deepest_row, blue.deepest_row)
 
   colors = [
-    color_plan(red.last_use, ready_after),
-    color_plan(green.last_use, ready_after),
-    color_plan(blue.last_use, ready_after),
+    color_plan(red.last_use, ready_after, grid.frame.height),
+    color_plan(green.last_use, ready_after, grid.frame.height),
+    color_plan(blue.last_use, ready_after, grid.frame.height),
   ]
 
-  Plan { grid, ready_after, colors }
+  Plan { grid, ready_after, pace: none, due: ready_after, colors }
+}
+
+// Returns the plan of the same grid for a panel that scans steadily.
+pub fn Plan.at_pace(take self, pace: Pace) -> Plan {
+  proved require @least_delay() <= pace.delay <= @grid.frame.height
+  claim result.grid == old @grid and result.pace == pace
+  claim terminates
+
+  due = List.filled_by(@grid.frame.height, y => y + pace.delay)
+  period = @grid.frame.height + pace.blanking
+  colors = [
+    color_plan(@colors[0].last_use, due, period),
+    color_plan(@colors[1].last_use, due, period),
+    color_plan(@colors[2].last_use, due, period),
+  ]
+
+  Plan { ..self, pace, due, colors }
+}
+
+pub fn Plan.least_delay(self) -> Int {
+  claim 0 <= result < @grid.frame.height
+  claim every delay: Size { is_enough_delay(delay, @grid) == (delay >= result) }
+  claim every y, newest in @ready_after { newest <= y + result }
+
+  var least = 0
+  for y, newest in @ready_after { least = max(least, newest - y) }
+  least
+}
+
+// Returns the ticks from the start of one frame to that of the next.
+pub fn Plan.period(self) -> Int { @grid.frame.height + (@pace?.blanking else 0) }
+
+pub spec fn Plan.last_ticks(self, color: Color) -> [Int] {
+  last_ticks(@colors[Int(color)].last_use, @due)
 }
 
 pub fn Plan.peak_rows(self, color: Color) -> Int {
   // No fewer would do: at some point, this many rows are all still wanted.
-  claim any y, newest in @ready_after {
-    result == rows_wanted(@colors[Int(color)].last_use, newest + 1, y)
-  }
+  claim is_peak(result, @last_ticks(color), @period())
 
   @colors[Int(color)].peak_rows
 }
@@ -219,25 +290,34 @@ fn waits(red: [Int], green: [Int], blue: [Int]) -> List<Int> {
   ready_after
 }
 
-// A buffer is fullest just before a row is written, when it has each row that has arrived and is
-// still to be used.
-fn color_plan(take last_use: List<Int>, ready_after: [Int]) -> ColorPlan {
-  proved require ready_after.size > 0, every newest in ready_after { 0 <= newest < last_use.size }
+fn color_plan(take last_use: List<Int>, due: [Int], period: Size) -> ColorPlan {
+  proved require due.size == last_use.size, 0 < due.size <= period
   proved require every last in last_use { unused <= last < last_use.size }
-  claim result.last_use == old last_use and result.is_consistent(ready_after)
+  claim result.last_use == old last_use and result.is_consistent(due, period)
 
-  var peak_rows = 0
+  last_tick = last_use.map(y => if y == unused { unused } else { due[y] })
+  ColorPlan { discards: group_by_last_use(last_use), last_use, peak_rows: peak(last_tick, period) }
+}
+
+fn peak(last_tick: [Int], period: Size) -> Int {
+  proved require 0 < last_tick.size <= period
+  claim is_peak(result, last_tick, period)
+
+  // Only these rows are still held when the next frame begins.
+  lingering = last_tick.filter(last => last >= period)
+
+  var most = 0
   spec var peak_at = 0
-  for y, newest in ready_after {
-    invariant peak_rows
-      == if y == 0 { 0 } else { rows_wanted(last_use, ready_after[peak_at] + 1, peak_at) }
+  for tick in 0..last_tick.size {
+    invariant most == if tick == 0 { 0 } else { rows_in_run(last_tick, period, peak_at) }
 
-    held = last_use[..newest + 1].count(last => last >= y)
-    spec peak_at = if held >= peak_rows { y } else { peak_at }
-    peak_rows = max(peak_rows, held)
+    held = last_tick[..tick + 1].count(last => last >= tick)
+      + lingering.count(last => last >= period + tick)
+    spec peak_at = if held >= most { tick } else { peak_at }
+    most = max(most, held)
   }
 
-  ColorPlan { discards: group_by_last_use(last_use), last_use, peak_rows }
+  most
 }
 
 fn group_by_last_use(last_use: [Int]) -> List<List<Int>> {

@@ -1,5 +1,5 @@
 import ./model
-import ./samples { Sample, extent, grid_of, pixel }
+import ./samples { Sample, Slack, extent, grid_of, pixel }
 
 // Plans a frame of 4 by 6 pixels.
 fn plan_of(source: fn(Int, Int, Int) -> Point) -> Plan {
@@ -41,4 +41,24 @@ test "the waits and the peaks match the model's" (sample: Sample) {
   expected = model.timeline(sample.grid())
   expect plan.ready_after == expected.ready_after
   expect plan.peaks() == expected.peak_rows
+}
+
+test "the least delay is never negative, and ignores points beside the frame" {
+  expect plan_of((_, x, y) => pixel(x, y - 2)).least_delay() == 0
+  expect plan_of((_, _, y) => pixel(4, y + 2)).least_delay() == 0
+  expect plan_of((color, x, y) => pixel(x, y + color)).least_delay() == 2
+}
+
+test "the rows of two frames count, unless blanking keeps them apart" {
+  plan = plan_of((_, x, y) => pixel(x, y))
+  expect plan.at_pace(Pace { delay: 6 }).peaks() == [7, 7, 7]
+  expect plan.at_pace(Pace { delay: 6, blanking: 1 }).peaks() == [6, 6, 6]
+}
+
+test "the least delay and the paced peaks match the model's" (sample: Sample, slack: Slack) {
+  grid = sample.grid()
+  pace = slack.pace(grid)
+  plan = Plan(grid).at_pace(pace)
+  expect plan.least_delay() == model.least_delay(grid)
+  expect plan.peaks() == model.paced_run(grid, pace.delay, pace.blanking, 4).peak_rows
 }

@@ -1,6 +1,8 @@
 // Grids for the tests to share.
 import random
 import ./grid { Grid, Node }
+import ./model
+import ./pace { Pace }
 import ./picture { Extent, Point }
 
 // Makes a grid from a function of a color's index and a node's output pixel.
@@ -54,6 +56,17 @@ pub fn Sample.grid(self) -> Grid {
       :extreme => pixel(rng.between(-1, 1) * 1_000_000, rng.between(-1, 1) * 1_000_000)
     }
   })
+}
+
+// The recipe for a pace. The longest blanking keeps even the tallest frames apart.
+pub data Slack { extra_delay: FewTicks, blanking: FewTicks }
+
+pub type FewTicks = Int where 0 <= it <= 15
+
+// Returns a pace whose delay is anywhere from the grid's least to its height.
+pub fn Slack.pace(self, grid: Grid) -> Pace {
+  least = model.least_delay(grid)
+  Pace { delay: least + @extra_delay % (grid.frame.height - least + 1), blanking: @blanking }
 }
 
 pub fn file_text(grid: Grid) -> Text {
