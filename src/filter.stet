@@ -142,12 +142,12 @@ fn warp_frame(edit stream: Stream, edit input: io.Reader) fails Stopped {
     invariant input.name == old input.name and input.end == old input.end
     invariant input.position() == start + y * 3 * grid.frame.width
     invariant not stream.has_ready_row()
-    invariant if y == 0 { stream.is_between_frames() } else { stream.rows_read == y }
+    invariant if y == 0 { stream.is_between_frames() } else { stream.current.rows_read == y }
     invariant if y == grid.frame.height { stream.has_reached_peak() }
     invariant every contents: List<u8> {
       if y > 0 and is_reading(input, contents) {
         input.position() <= contents.size
-          and stream.received == frame_at(grid, contents, start)[..y]
+          and stream.current.received == frame_at(grid, contents, start)[..y]
       }
     }
 
@@ -166,16 +166,16 @@ fn warp_frame(edit stream: Stream, edit input: io.Reader) fails Stopped {
     }
 
     warp_row(edit stream, row)
-    prove stream.rows_read == y + 1
+    prove stream.current.rows_read == y + 1
     prove every contents: List<u8> {
       if is_reading(input, contents) {
         frame = frame_at(grid, contents, start)
-        stream.received == frame[..y + 1]
+        stream.current.received == frame[..y + 1]
           and io.printed() == ready_rows(old stream.plan, frame, y + 1)
       }
     } by {
       whole_frame.frame_grows_by_a_row(grid, contents, start, y)
-      prove stream.received == frame_at(grid, contents, start)[..y + 1]
+      prove stream.current.received == frame_at(grid, contents, start)[..y + 1]
       prove stream.may_be_reading(frame_at(grid, contents, start))
       ready_rows_grow(old stream.plan, frame_at(grid, contents, start), y)
     }
@@ -187,16 +187,16 @@ fn warp_row(edit stream: Stream, row: [u8]) {
   spec plan = old stream.plan
   proved require row.size == stream.row_bytes(), not stream.has_ready_row()
   claim identical(stream.plan, plan) and not stream.has_ready_row()
-  claim stream.received
-    == if (old stream).is_between_frames() { [row] } else { old stream.received + [row] }
-  claim if stream.rows_read == stream.frame().height { stream.has_reached_peak() }
+  claim stream.current.received
+    == if (old stream).is_between_frames() { [row] } else { old stream.current.received + [row] }
+  claim if stream.current.rows_read == stream.frame().height { stream.has_reached_peak() }
   claim every frame: List<List<u8>> {
     if stream.may_be_reading(frame) {
       io.printed() == warped_rows(
         plan.grid,
         frame,
-        plan.rows_ready(stream.rows_read - 1),
-        plan.rows_ready(stream.rows_read),
+        plan.rows_ready(stream.current.rows_read - 1),
+        plan.rows_ready(stream.current.rows_read),
       )
     }
   }
@@ -208,36 +208,52 @@ fn warp_row(edit stream: Stream, row: [u8]) {
 }
 
 fn write_ready_rows(edit stream: Stream) {
-  claim identical(stream.plan, old stream.plan) and stream.received == old stream.received
-  claim not stream.has_ready_row() and stream.rows_written >= old stream.rows_written
-  claim if stream.rows_read == stream.frame().height or (old stream).has_reached_peak() {
+  claim identical(stream.plan, old stream.plan)
+    and stream.current.received == old stream.current.received
+  claim not stream.has_ready_row()
+    and stream.current.rows_written >= old stream.current.rows_written
+  claim if stream.current.rows_read == stream.frame().height or (old stream).has_reached_peak() {
     stream.has_reached_peak()
   }
 
   claim every frame: List<List<u8>> {
     if stream.may_be_reading(frame) {
-      io.printed()
-        == warped_rows(stream.plan.grid, frame, old stream.rows_written, stream.rows_written)
+      io.printed() == warped_rows(
+        stream.plan.grid,
+        frame,
+        old stream.current.rows_written,
+        stream.current.rows_written,
+      )
     }
   }
 
   while stream.pull() is some(warped) {
-    invariant identical(stream.plan, old stream.plan) and stream.received == old stream.received
-    invariant stream.rows_written >= old stream.rows_written
+    invariant identical(stream.plan, old stream.plan)
+      and stream.current.received == old stream.current.received
+    invariant stream.current.rows_written >= old stream.current.rows_written
     invariant if (old stream).has_reached_peak() { stream.has_reached_peak() }
     invariant every frame: List<List<u8>> {
       if stream.may_be_reading(frame) {
-        io.printed()
-          == warped_rows(stream.plan.grid, frame, old stream.rows_written, stream.rows_written)
+        io.printed() == warped_rows(
+          stream.plan.grid,
+          frame,
+          old stream.current.rows_written,
+          stream.current.rows_written,
+        )
       }
     }
 
     prove every frame: List<List<u8>> {
       if stream.may_be_reading(frame) {
-        warped == warped_row(stream.plan.grid, frame, stream.rows_written - 1)
+        warped == warped_row(stream.plan.grid, frame, stream.current.rows_written - 1)
       }
     } by {
-      whole_frame.warped_row_is_unique(warped, stream.plan.grid, frame, stream.rows_written - 1)
+      whole_frame.warped_row_is_unique(
+        warped,
+        stream.plan.grid,
+        frame,
+        stream.current.rows_written - 1,
+      )
     }
 
     Stdout.write(warped)

@@ -29,7 +29,7 @@ test "a black frame stays black after a white one" (sample: Sample) {
   var stream = stream_of(sample.grid())
   size = stream.row_bytes() * sample.height
   _ = stream.push_all(List.filled(size, u8(255)))
-  expect stream.buffers.all(buffer => buffer.rows.all(row => row.is_empty()))
+  expect stream.current.buffers.all(buffer => buffer.rows.all(row => row.is_empty()))
   expect stream.push_all(List.filled(size, u8(0))) == List.filled(size, u8(0))
 }
 

@@ -3,11 +3,11 @@ part of filter
 
 proof fn ready_rows_are_written(stream: Stream) {
   require not stream.has_ready_row()
-  claim stream.rows_written == stream.plan.rows_ready(stream.rows_read)
+  claim stream.current.rows_written == stream.plan.rows_ready(stream.current.rows_read)
 
   ready_after = stream.plan.ready_after
 
-  count_is_the_boundary(ready_after, stream.rows_read, stream.rows_written)
+  count_is_the_boundary(ready_after, stream.current.rows_read, stream.current.rows_written)
 }
 
 proof fn count_is_the_boundary(ready_after: [Int], rows_read: Int, end: Int) {

@@ -1,31 +1,29 @@
-// Why each of a stream's steps keeps its buffers on the plan.
-part of stream
+// Why each of a frame's steps keeps its buffers on the plan.
+part of frame_warp
 
-spec fn has_stored(buffer: RowBuffer, before: Stream, color: Color, raw_row: [u8]) -> Bool {
-  holds_wanted_rows(buffer, before.plan, color, before.received + [raw_row], before.rows_written)
-    and before.peak_rows(color) <= buffer.peak_held <= before.plan.peak_rows(color)
-}
-
-proof fn storing_follows_the_plan(buffer: RowBuffer, before: Stream, color: Color, raw_row: [u8]) {
+proof fn storing_follows_the_plan(
+  buffer: RowBuffer,
+  before: FrameWarp,
+  plan: Plan,
+  color: Color,
+  raw_row: [u8],
+) {
   spec earlier = before.buffers[Int(color)]
   spec row = before.rows_read
 
-  require raw_row.size == before.row_bytes(),
-    row < before.frame().height,
-    not before.has_ready_row()
+  require before.follows(plan), raw_row.size == 3 * plan.grid.frame.width
+  require row < plan.grid.frame.height, before.rows_written <= plan.rows_ready(row)
   require buffer.color == color, buffer.width == earlier.width
-  require buffer.peak_held == max(earlier.peak_held, buffer.held)
   require buffer.rows
-    == if before.plan.last_use(color, row) >= 0 {
+    == if plan.last_use(color, row) >= 0 {
       earlier.rows.with_item_at(row, color_of(raw_row, color))
     } else {
       earlier.rows
     }
 
-  claim has_stored(buffer, before, color, raw_row)
+  claim holds_wanted_rows(buffer, plan, color, before.received + [raw_row], before.rows_written)
 
-  arrives_before_last_use(before.plan, color, row)
-  wanted_rows_fit(buffer, before.plan, color, before.received + [raw_row], before.rows_written)
+  arrives_before_last_use(plan, color, row)
 }
 
 proof fn arrives_before_last_use(plan: Plan, color: Color, row: Int) {
@@ -60,19 +58,6 @@ proof fn held_rows_are_counted(rows: [List<u8>], last_use: [Int], end: Int, y: I
   }
 }
 
-proof fn ready_row_is_counted(stream: Stream, color: Color) {
-  require stream.has_ready_row()
-  claim has_counted(stream.peak_rows(color), stream.plan, color, stream.rows_written + 1)
-
-  last_use = stream.plan.colors[Int(color)].last_use
-  wanted_rows_are_counted(
-    stream.buffers[Int(color)].rows,
-    last_use,
-    stream.rows_read,
-    stream.rows_written,
-  )
-}
-
 proof fn wanted_rows_are_counted(rows: [List<u8>], last_use: [Int], end: Int, y: Int) {
   require rows.size <= last_use.size, 0 <= end
   require every row, pixels in rows {
@@ -86,29 +71,35 @@ proof fn wanted_rows_are_counted(rows: [List<u8>], last_use: [Int], end: Int, y:
   }
 }
 
-proof fn sampled_rows_are_held(stream: Stream, color: Color, x: Int) {
-  require stream.has_ready_row(), 0 <= x < stream.frame().width
+proof fn sampled_rows_are_held(warp: FrameWarp, plan: Plan, color: Color, x: Int) {
+  require warp.can_draw(plan), 0 <= x < plan.grid.frame.width
 
-  spec position = source_of(stream.plan.grid, color, x, stream.rows_written)
-  claim every row in 0..stream.frame().height {
-    if touches_row(position, stream.frame().width, row) { stream.buffers[Int(color)].has(row) }
+  spec position = source_of(plan.grid, color, x, warp.rows_written)
+  claim every row in 0..plan.grid.frame.height {
+    if touches_row(position, plan.grid.frame.width, row) { warp.buffers[Int(color)].has(row) }
   } by {
-    prove samples_row(stream.plan.grid, color, stream.rows_written, row)
+    prove samples_row(plan.grid, color, warp.rows_written, row)
   }
 }
 
-proof fn buffer_stands_for_the_frame(stream: Stream, color: Color, x: Int, frame: [List<u8>]) {
-  require stream.has_ready_row(), 0 <= x < stream.frame().width, stream.may_be_reading(frame)
+proof fn buffer_stands_for_the_frame(
+  warp: FrameWarp,
+  plan: Plan,
+  color: Color,
+  x: Int,
+  frame: [List<u8>],
+) {
+  require warp.can_draw(plan), 0 <= x < plan.grid.frame.width, warp.may_be_reading(plan, frame)
 
-  spec position = source_of(stream.plan.grid, color, x, stream.rows_written)
-  claim value_at(stream.buffers[Int(color)].rows, position)
+  spec position = source_of(plan.grid, color, x, warp.rows_written)
+  claim value_at(warp.buffers[Int(color)].rows, position)
     == value_at(plane_of(frame, color), position)
 
-  sampled_rows_are_held(stream, color, x)
+  sampled_rows_are_held(warp, plan, color, x)
   only_touched_rows_matter(
-    stream.buffers[Int(color)].rows,
+    warp.buffers[Int(color)].rows,
     plane_of(frame, color),
-    stream.frame().width,
+    plan.grid.frame.width,
     position,
   )
 }
@@ -128,22 +119,22 @@ proof fn only_touched_rows_matter(
   claim value_at(held, position) == value_at(plane, position)
 }
 
-proof fn discards_are_held(stream: Stream, color: Color) {
-  require stream.has_ready_row()
+proof fn discards_are_held(warp: FrameWarp, plan: Plan, color: Color) {
+  require warp.can_draw(plan)
 
-  spec rows = stream.plan.colors[Int(color)].discards[stream.rows_written]
-  claim every row in 0..stream.frame().height {
-    rows.has(row) == (stream.plan.last_use(color, row) == stream.rows_written)
+  spec rows = plan.colors[Int(color)].discards[warp.rows_written]
+  claim every row in 0..plan.grid.frame.height {
+    rows.has(row) == (plan.last_use(color, row) == warp.rows_written)
   }
 
   claim every at, row in rows {
-    stream.buffers[Int(color)].has(row) and not rows[..at].has(row)
+    warp.buffers[Int(color)].has(row) and not rows[..at].has(row)
   }
 
-  last_use = stream.plan.colors[Int(color)].last_use
-  group_is_rising(rows, last_use, stream.rows_written, last_use.size)
-  prove every row in rows { stream.buffers[Int(color)].has(row) } by {
-    arrives_before_last_use(stream.plan, color, row)
+  last_use = plan.colors[Int(color)].last_use
+  group_is_rising(rows, last_use, warp.rows_written, last_use.size)
+  prove every row in rows { warp.buffers[Int(color)].has(row) } by {
+    arrives_before_last_use(plan, color, row)
   }
 }
 
