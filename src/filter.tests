@@ -1,4 +1,5 @@
 import system { FakeDisk, FakeStdout }
+import ./pace { Pace }
 import ./samples { extent, grid_of, pixel }
 
 with Fs, Disk, FileInfo, FileControl = FakeDisk.new(), Stdout, Console = FakeStdout.new()
@@ -38,4 +39,35 @@ test "lost output stops the work before the input ends" {
   Stdout.flush.answer_next(:failed(:full))
   expect warp_file() fails :unwritable(io.Error { reason: :full, .. })
   expect 0 < Stdout.write.calls.size < 40_000
+}
+
+// Each frame of this one comes out while the next arrives.
+fn delayed_stream() -> Stream { Stream(identity_stream().plan.at_pace(Pace { delay: 2 })) }
+
+test "the input's end brings out the rest of the last whole frame" {
+  io.save("frames", "rgbRGBxyzXYZ")
+  var stream = delayed_stream(), input = io.reader("frames")
+  expect warp_frames(edit stream, edit input) == 2
+  expect Stdout.out == "rgbRGBxyzXYZ".bytes
+}
+
+test "a read that fails brings out no row early" {
+  frames = List.filled_by(60_000, at => u8(at % 251))
+  io.save("frames", frames)
+  var stream = delayed_stream(), input = io.reader("frames")
+  received = input.fill(5000)
+
+  Disk.read_at_yielding.answer_next(:failed(:other))
+  expect warp_frames(edit stream, edit input) fails :unreadable(_)
+  expect Stdout.out == frames[..received - received % 3 - 6]
+}
+
+test "losing the rows that follow the input's end is noticed" {
+  io.save("frames", each("rgbRGB", "rgbRGBx"))
+  var stream = delayed_stream(), input = io.reader("frames")
+  Stdout.flush.answer_next(:done)
+  Stdout.flush.answer_next(:done)
+  Stdout.flush.answer_next(:failed(:full))
+  expect warp_frames(edit stream, edit input) fails :unwritable(io.Error { reason: :full, .. })
+  expect Stdout.write.calls.size == 2
 }

@@ -2,7 +2,7 @@
 part proofs/frame_warp
 
 import ./picture { Color, bytes_per_pixel }
-import ./plan { Plan, rows_wanted }
+import ./plan { Plan }
 import ./row_buffer { RowBuffer }
 import ./whole_frame {
   Position, color_of, is_frame, is_warped_row, plane_of, samples_row, source_of, touches_row,
@@ -55,12 +55,18 @@ pub spec fn FrameWarp.can_draw(self, plan: Plan) -> Bool {
     and plan.ready_after[@rows_written] < @rows_read
 }
 
-pub fn FrameWarp.new(plan: Plan) -> FrameWarp {
-  claim result.follows(plan) and result.rows_read == 0 and result.rows_written == 0
+pub fn FrameWarp.new(plan: Plan, rows_written: Size = 0) -> FrameWarp {
+  proved require rows_written <= plan.grid.frame.height
+  claim result.follows(plan) and result.rows_read == 0 and result.rows_written == rows_written
 
   frame = plan.grid.frame
-  FrameWarp { buffers: [RowBuffer(frame, :red), RowBuffer(frame, :green), RowBuffer(frame, :blue)] }
+  FrameWarp {
+    buffers: [RowBuffer(frame, :red), RowBuffer(frame, :green), RowBuffer(frame, :blue)],
+    rows_written,
+  }
 }
+
+pub fn FrameWarp.held(self, color: Color) -> Int { @buffers[Int(color)].held }
 
 // The buffers are already empty, since each row was discarded at its last use.
 pub fn FrameWarp.restart(edit self, plan: Plan) {
@@ -74,7 +80,7 @@ pub fn FrameWarp.restart(edit self, plan: Plan) {
 
 pub fn FrameWarp.store(edit self, plan: Plan, raw_row: [u8]) {
   proved require @follows(plan), raw_row.size == 3 * plan.grid.frame.width
-  proved require @rows_read < plan.grid.frame.height, @rows_written <= plan.rows_ready(@rows_read)
+  proved require @rows_read < plan.grid.frame.height, @rows_written <= plan.rows_due(@rows_read)
   claim @follows(plan)
   claim @received == old @received + [raw_row] and @rows_written == old @rows_written
 

@@ -201,7 +201,7 @@ fn warp(take plan: Plan, frames: Path?) {
   var input = io.reader_or_stdin(frames) catch e { fail bad_input("{e.unquoted()}") }
   frame_count = filter.warp_frames(edit stream, edit input) catch e { fail explain(e) }
 
-  print_report(frame_count, report.peak_buffering(stream.frame(), stream.peaks()))
+  print_report(frame_count, report.peak_buffering(stream.frame(), stream.peaks))
 }
 
 // The report is part of the output, so it can't go by io.print_error, which ignores a failure.

@@ -75,11 +75,11 @@ spec fn are_last_uses_before(end: Int, last_use: [Int], grid: Grid, color: Color
 // The discards and the peak are the ones that follow from the last uses.
 pub spec fn ColorPlan.is_consistent(self, due: [Int], period: Int) -> Bool {
   are_grouped(@discards, @last_use, @last_use.size)
-    and is_peak(@peak_rows, last_ticks(@last_use, due), period)
+    and is_peak(@peak_rows, ticks_of(@last_use, due), period)
 }
 
 // For each source row, the tick of its last use.
-pub spec fn last_ticks(last_use: [Int], due: [Int]) -> [Int] {
+pub spec fn ticks_of(last_use: [Int], due: [Int]) -> [Int] {
   last_use.map(y => due.get(y) else unused)
 }
 
@@ -97,12 +97,6 @@ pub spec fn rows_in_run(last_tick: [Int], period: Int, tick: Int) -> Int {
 // How many of a frame's source rows have arrived by a tick, and are used in it or later.
 pub spec fn rows_in_frame(last_tick: [Int], tick: Int) -> Int {
   last_tick[..(tick + 1).clamp(0, last_tick.size)].count(last => last >= tick)
-}
-
-// How many of the source rows that have been read are still to be used, once some output rows are
-// written.
-pub spec fn rows_wanted(last_use: [Int], rows_read: Int, rows_written: Int) -> Int {
-  last_use[..rows_read.clamp(0, last_use.size)].count(last => last >= rows_written)
 }
 
 // Each source row before the end is listed once, under its last use.
@@ -161,7 +155,7 @@ pub fn Plan.least_delay(self) -> Int {
 pub fn Plan.period(self) -> Int { @grid.frame.height + (@pace?.blanking else 0) }
 
 pub spec fn Plan.last_ticks(self, color: Color) -> [Int] {
-  last_ticks(@colors[Int(color)].last_use, @due)
+  ticks_of(@colors[Int(color)].last_use, @due)
 }
 
 pub fn Plan.peak_rows(self, color: Color) -> Int {
@@ -177,15 +171,28 @@ pub fn Plan.peaks(self) -> [Int; 3] {
   [@peak_rows(:red), @peak_rows(:green), @peak_rows(:blue)]
 }
 
-// How many output rows can be written once some source rows have been read.
-pub spec fn Plan.rows_ready(self, rows_read: Int) -> Int {
+// How many frames it takes to be sure of reaching the peaks. Without a pace, they never overlap.
+pub spec fn Plan.frames_to_peak(self) -> Int {
+  if @pace is none { 1 } else { 2 }
+}
+
+// How many of a frame's output rows are due before a tick.
+pub spec fn Plan.rows_due(self, tick: Int) -> Int {
   opaque
 
-  claim result >= 0
-  claim if rows_read == 0 { result == 0 }
-  claim if rows_read == @grid.frame.height { result == rows_read }
+  claim 0 <= result <= @grid.frame.height
 
-  @ready_after.count(newest => newest < rows_read)
+  @due.count(due => due < tick)
+}
+
+// How many output rows are due before a source row's tick, counting both through all the frames.
+pub spec fn Plan.rows_due_in_run(self, source_row: Int) -> Int {
+  opaque
+
+  height = @grid.frame.height
+  (frame, tick) = (source_row / height, source_row % height)
+  earlier = if frame == 0 { 0 } else { (frame - 1) * height + @rows_due(@period() + tick) }
+  earlier + @rows_due(tick)
 }
 
 pub spec fn Plan.last_use(self, color: Color, row: Int) -> Int {

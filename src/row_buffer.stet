@@ -7,14 +7,13 @@ pub type RowBuffer {
   pub readonly width: Length,
   pub readonly rows: List<List<u8>>,  // by source row, and empty unless that row is held
   pub readonly held: Int = 0,
-  pub readonly peak_held: Int = 0,
 }
   claim every pixels in @rows { pixels.is_empty() or pixels.size == @width }
-  claim @held == @rows.count(pixels => not pixels.is_empty()) and @held <= @peak_held
+  claim @held == @rows.count(pixels => not pixels.is_empty())
 
 pub fn RowBuffer.new(frame: Extent, color: Color) -> RowBuffer {
   claim result.color == color and result.width == frame.width and result.rows.size == frame.height
-  claim result.peak_held == 0 and every pixels in result.rows { pixels.is_empty() }
+  claim every pixels in result.rows { pixels.is_empty() }
 
   RowBuffer { color, width: frame.width, rows: List.filled(frame.height, List<u8>()) }
 }
@@ -27,11 +26,9 @@ pub spec fn RowBuffer.has(self, row: Int) -> Bool {
 pub fn RowBuffer.keep(edit self, row: Int, raw_row: [u8]) {
   require 0 <= row < @rows.size, @rows[row].is_empty(), raw_row.size == @width * bytes_per_pixel
   claim @rows == (old @rows).with_item_at(row, color_of(raw_row, @color))
-  claim @peak_held == max(old @peak_held, @held)
 
   @rows[row] = List.filled_by(@width, x => raw_row[x * bytes_per_pixel + Int(@color)])
   @held += 1
-  @peak_held = max(@peak_held, @held)
 }
 
 pub fn RowBuffer.discard(edit self, old_rows: [Int]) {

@@ -27,9 +27,9 @@ test "a point that's exactly on a row doesn't need its neighbor" {
   expect buffer.sample(pixel(1, 0)) == 21
 }
 
-test "the peak outlasts the rows" {
+test "discarded rows aren't counted" {
   var buffer = two_by_two()
   buffer.discard([0, 1])
   buffer.keep(0, [9, 1, 9, 9, 2, 9])
-  expect buffer.held == 1 and buffer.peak_held == 2
+  expect buffer.held == 1
 }

@@ -1,123 +1,150 @@
-// Warps frames a row at a time, holding only the source rows that the plan calls for.
+// Warps frames a row at a time, by the plan's clock, holding only the source rows that it calls
+// for.
 must not panic
 
 import ./frame_warp { FrameWarp }
 import ./picture { Color, Extent, bytes_per_pixel }
-import ./plan { Plan, rows_wanted }
-import ./whole_frame { is_frame, is_warped_row }
+import ./plan { Plan, rows_in_run }
+import ./whole_frame { input_frame, input_row, output_row }
 
-pub type Stream { pub readonly plan: Plan, pub readonly current: FrameWarp }
-  claim @current.follows(@plan)
+// At a steady pace, the previous frame's last rows may be written while the current one arrives.
+pub type Stream {
+  pub readonly plan: Plan,
+  pub readonly previous: FrameWarp,
+  pub readonly current: FrameWarp,
+  pub readonly frames_read: Size = 0,     // before the current one
+  pub readonly peaks: [Int; 3] = [0; 3],  // the most rows that each color has really held at once
+  pub readonly is_closed: Bool = false,
+}
+  claim @previous.follows(@plan) and @current.follows(@plan)
+  claim if @frames_read == 0 {
+    not @has_leftovers()
+  } else {
+    @previous.rows_read == @frame().height
+  }
+  claim @frames_read < Size.largest() or @current.rows_read == 0
 
-  // No output row is written before it's ready, and no source row is read while one is ready.
-  claim every y, newest in @plan.ready_after {
-    if y < @current.rows_written {
-      newest < @current.rows_read
-    } else if y == @current.rows_written {
-      @current.rows_read <= newest + 1
-    }
+  // No output row is written out of turn, or before it's due while more input may come.
+  claim if @has_leftovers() { @current.rows_written == 0 }
+  claim @current.rows_written <= @plan.rows_due(@current.rows_read)
+  claim if @frames_read > 0 and not @is_closed {
+    @previous.rows_written <= @plan.rows_due(@plan.period() + @current.rows_read)
   }
 
-  claim every color: Color { @peak_rows(color) <= @plan.peak_rows(color) }
-
-  // The measured peak has counted all the rows that were wanted as each output row was written.
+  claim every color: Color { 0 <= @peaks[Int(color)] <= @plan.peak_rows(color) }
   claim every color: Color {
-    has_counted(@peak_rows(color), @plan, color, @current.rows_written)
+    has_counted(@peaks[Int(color)], @plan, color, @frames_read, @current.rows_read)
   }
 
-pub spec fn has_counted(peak_rows: Int, plan: Plan, color: Color, rows_written: Int) -> Bool {
-  every y, newest in plan.ready_after {
-    if y < rows_written {
-      rows_wanted(plan.colors[Int(color)].last_use, newest + 1, y) <= peak_rows
+// The peak has counted the rows that were wanted at each tick so far of the frame that reaches it.
+pub spec fn has_counted(peak: Int, plan: Plan, color: Color, frames: Int, rows_read: Int) -> Bool {
+  every tick in 0..plan.grid.frame.height {
+    if frames + Int(tick < rows_read) >= plan.frames_to_peak() {
+      rows_in_run(plan.last_ticks(color), plan.period(), tick) <= peak
     }
   }
 }
 
 pub fn Stream.new(take plan: Plan) -> Stream {
-  claim identical(result.plan, old plan)
-    and result.current.rows_read == 0
-    and result.current.rows_written == 0
+  claim identical(result.plan, old plan) and result.is_new()
 
-  Stream { current: FrameWarp(plan), plan }
+  Stream {
+    previous: FrameWarp(plan, rows_written: plan.grid.frame.height),
+    current: FrameWarp(plan),
+    plan,
+  }
 }
 
 pub fn Stream.frame(self) -> Extent { @plan.grid.frame }
 pub fn Stream.row_bytes(self) -> Int { @frame().width * bytes_per_pixel }
 
-// Returns the most rows that a color has really held at once.
-pub fn Stream.peak_rows(self, color: Color) -> Int { @current.buffers[Int(color)].peak_held }
-
-pub fn Stream.peaks(self) -> [Int; 3] { [@peak_rows(:red), @peak_rows(:green), @peak_rows(:blue)] }
-
 // Takes the next source row, once pull has nothing more to give. The row after a frame's last is
 // the first of a new frame.
 pub fn Stream.push(edit self, raw_row: [u8]) {
-  require raw_row.size == @row_bytes(), not @has_ready_row()
-  claim identical(@plan, old @plan)
-  claim if old @current.rows_read == @frame().height {
-    @current.received == [raw_row] and @current.rows_written == 0
-  } else {
-    @current.received == old @current.received + [raw_row]
-      and @current.rows_written == old @current.rows_written
-  }
-
-  claim if (old self).has_reached_peak() { @has_reached_peak() }
-  claim terminates
-
-  if @current.rows_read == @frame().height { @current.restart(@plan) }
-  @current.store(@plan, raw_row)
-}
-
-// Returns the next output row, unless it's still waiting for a source row.
-pub fn Stream.pull(edit self) -> List<u8>? {
-  claim identical(@plan, old @plan) and @current.received == old @current.received
-  claim (result is not none) == (old self).has_ready_row()
-  claim @current.rows_written == old @current.rows_written + Int(result is not none)
-  claim terminates
-
-  // However the frame goes on, this is the row that warping all of it at once would give.
-  claim if result is some(output) {
-    every frame: List<List<u8>> {
-      if @may_be_reading(frame) {
-        is_warped_row(output, @plan.grid, frame, old @current.rows_written)
-      }
+  proved require raw_row.size == @row_bytes(), @frames_read < Size.largest()
+  proved require @is_waiting(), not @is_closed
+  claim identical(@plan, old @plan) and not @is_closed
+  claim @rows_in() == (old self).rows_in() + 1 and @rows_out() == (old self).rows_out()
+  claim every input: List<u8> {
+    if (old self).may_be_reading(input)
+        and raw_row == input_row(@plan.grid, input, (old self).rows_in()) {
+      @may_be_reading(input)
     }
   }
 
-  // A frame that has been read is written in full, and leaves nothing behind for the next.
-  claim if result is none and @current.rows_read == @frame().height {
-    @current.rows_written == @frame().height and @holds_nothing()
+  claim every color: Color {
+    @peaks[Int(color)]
+      == max((old @peaks)[Int(color)], @previous.held(color) + @current.held(color))
   }
 
-  // One whole frame takes the measured peak to the planned one, where it stays.
-  claim if @current.rows_written == @frame().height or (old self).has_reached_peak() {
-    @has_reached_peak()
-  }
+  claim terminates
 
-  if not @has_ready_row() { return none }
-  @current.next_row(@plan)
-}
-
-pub spec fn Stream.may_be_reading(self, frame: [List<u8>]) -> Bool {
-  is_frame(frame, @plan.grid) and @current.received.is_prefix_of(frame)
-}
-
-pub spec fn Stream.is_between_frames(self) -> Bool {
-  @current.rows_read == @current.rows_written
-    and (@current.rows_read == 0 or @current.rows_read == @frame().height)
-}
-
-pub spec fn Stream.has_reached_peak(self) -> Bool {
-  every color: Color { @peak_rows(color) == @plan.peak_rows(color) }
-}
-
-pub spec fn Stream.holds_nothing(self) -> Bool {
-  every color: Color {
-    every pixels in @current.buffers[Int(color)].rows { pixels.is_empty() }
+  @current.store(@plan, raw_row)
+  for at, color in Color.all {
+    @peaks[at] = max(@peaks[at], @previous.held(color) + @current.held(color))
   }
 }
 
-pub fn Stream.has_ready_row(self) -> Bool {
-  @current.rows_written < @frame().height
-    and @plan.ready_after[@current.rows_written] < @current.rows_read
+// Returns the next output row, if it's due before the next source row.
+pub fn Stream.pull(edit self) -> List<u8>? {
+  claim identical(@plan, old @plan) and @is_closed == old @is_closed and @peaks == old @peaks
+  claim @rows_in() == (old self).rows_in()
+  claim @rows_out() == (old self).rows_out() + Int(result is not none)
+  claim if result is none { @is_waiting() }
+  claim terminates
+
+  // However the input goes on, this is the row that warping whole frames at once would give.
+  claim every input: List<u8> {
+    if (old self).may_be_reading(input) {
+      @may_be_reading(input)
+        and if result is some(row) { row == output_row(@plan.grid, input, (old self).rows_out()) }
+    }
+  }
+
+  if @current.rows_read == @frame().height and not @has_leftovers() { @start_frame() }
+  if not @has_due_row() { return none }
+  if @has_leftovers() { @previous.next_row(@plan) } else { @current.next_row(@plan) }
+}
+
+// Ends the input. The rest of the last whole frame is then due, but no more of a short one.
+pub fn Stream.close(edit self) { @is_closed = true }
+
+// These two count the rows of all frames.
+pub spec fn Stream.rows_in(self) -> Int { @frames_read * @frame().height + @current.rows_read }
+
+pub spec fn Stream.rows_out(self) -> Int {
+  (@frames_read - 1) * @frame().height + @previous.rows_written + @current.rows_written
+}
+
+pub spec fn Stream.may_be_reading(self, input: [u8]) -> Bool {
+  @current.may_be_reading(@plan, input_frame(@plan.grid, input, @frames_read))
+    and @previous.may_be_reading(@plan, input_frame(@plan.grid, input, @frames_read - 1))
+}
+
+pub spec fn Stream.is_new(self) -> Bool {
+  @frames_read == 0 and @previous.rows_read == 0 and @current.rows_read == 0 and not @is_closed
+}
+
+pub spec fn Stream.is_waiting(self) -> Bool {
+  @current.rows_read < @frame().height and not @has_due_row()
+}
+
+// Whether the previous frame still has rows to write.
+fn Stream.has_leftovers(self) -> Bool { @previous.rows_written < @frame().height }
+
+fn Stream.has_due_row(self) -> Bool {
+  next_tick = @current.rows_read
+  if @has_leftovers() {
+    @is_closed or @plan.due[@previous.rows_written] < @plan.period() + next_tick
+  } else {
+    @current.rows_written < @frame().height and @plan.due[@current.rows_written] < next_tick
+  }
+}
+
+fn Stream.start_frame(edit self) {
+  proved require @current.rows_read == @frame().height, not @has_leftovers()
+
+  swap(edit @previous, edit @current)
+  @current.restart(@plan)
+  @frames_read += 1
 }

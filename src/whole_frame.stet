@@ -12,6 +12,29 @@ pub spec fn warped_frames(grid: Grid, input: [u8], count: Int) -> [u8] {
   })
 }
 
+// The same by rows, which are counted through all the frames.
+pub spec fn output_rows(grid: Grid, input: [u8], first: Int, end: Int) -> [u8] {
+  range_list(first, end).flat_map(index => output_row(grid, input, index))
+}
+
+pub spec fn output_row(grid: Grid, input: [u8], index: Int) -> List<u8> {
+  opaque
+
+  warped_row(grid, input_frame(grid, input, index / grid.frame.height), index % grid.frame.height)
+}
+
+pub spec fn input_frame(grid: Grid, input: [u8], index: Int) -> [List<u8>] {
+  opaque
+
+  claim is_frame(result, grid)
+
+  frame_at(grid, input, index * frame_bytes(grid))
+}
+
+pub spec fn input_row(grid: Grid, input: [u8], index: Int) -> List<u8> {
+  row_at(grid, input, index * 3 * grid.frame.width)
+}
+
 pub spec fn frame_bytes(grid: Grid) -> Int {
   claim result > 0
 

@@ -12,7 +12,7 @@ proof fn storing_follows_the_plan(
   spec row = before.rows_read
 
   require before.follows(plan), raw_row.size == 3 * plan.grid.frame.width
-  require row < plan.grid.frame.height, before.rows_written <= plan.rows_ready(row)
+  require row < plan.grid.frame.height, before.rows_written <= plan.rows_due(row)
   require buffer.color == color, buffer.width == earlier.width
   require buffer.rows
     == if plan.last_use(color, row) >= 0 {
@@ -30,45 +30,6 @@ proof fn arrives_before_last_use(plan: Plan, color: Color, row: Int) {
   require 0 <= row < plan.grid.frame.height
   claim plan.last_use(color, row) < plan.grid.frame.height
   claim if plan.last_use(color, row) >= 0 { row <= plan.ready_after[plan.last_use(color, row)] }
-}
-
-proof fn wanted_rows_fit(
-  buffer: RowBuffer,
-  plan: Plan,
-  color: Color,
-  received: [List<u8>],
-  y: Int,
-) {
-  require holds_wanted_rows(buffer, plan, color, received, y), 0 <= y <= plan.grid.frame.height
-  require y == plan.grid.frame.height or received.size <= plan.ready_after[y] + 1
-  claim buffer.held <= plan.peak_rows(color)
-
-  last_use = plan.colors[Int(color)].last_use
-  end = if y < plan.grid.frame.height { plan.ready_after[y] + 1 } else { 0 }
-  held_rows_are_counted(buffer.rows, last_use, end, y)
-}
-
-proof fn held_rows_are_counted(rows: [List<u8>], last_use: [Int], end: Int, y: Int) {
-  require rows.size <= last_use.size, 0 <= end
-  require every row, pixels in rows { pixels.is_empty() or (row < end and last_use[row] >= y) }
-  claim rows.count(pixels => not pixels.is_empty()) <= rows_wanted(last_use, min(end, rows.size), y)
-
-  if rows.size > 0 {
-    held_rows_are_counted(rows[..rows.size - 1], last_use, end, y)
-  }
-}
-
-proof fn wanted_rows_are_counted(rows: [List<u8>], last_use: [Int], end: Int, y: Int) {
-  require rows.size <= last_use.size, 0 <= end
-  require every row, pixels in rows {
-    if row < end and last_use[row] >= y { not pixels.is_empty() }
-  }
-
-  claim rows.count(pixels => not pixels.is_empty()) >= rows_wanted(last_use, min(end, rows.size), y)
-
-  if rows.size > 0 {
-    wanted_rows_are_counted(rows[..rows.size - 1], last_use, end, y)
-  }
 }
 
 proof fn sampled_rows_are_held(warp: FrameWarp, plan: Plan, color: Color, x: Int) {
