@@ -7,6 +7,8 @@ import system
 import ./filter
 import ./grid { Grid }
 import ./grid_file
+import ./pace { Ticks }
+import ./pacing { BadDelay, Delay, Pacing, plan_for }
 import ./picture { Color }
 import ./plan { Plan }
 import ./report
@@ -23,23 +25,35 @@ data PlanOptions {
   grid: cli.File,
   max_rows: RowLimit?,  // refuse a grid that needs more rows: N of each color, or R,G,B
   schedule: Bool,       // print instead, as CSV, when each row is written and discarded
-}
+  delay: Delay?,        // scan steadily, D line periods behind the source, or the 'least'
+  blanking: Ticks?,     // with --delay, leave B idle line periods between frames
+} where delay is not none or blanking is none, "--blanking needs --delay"
 
 data WarpOptions {
   grid: cli.File,
   frames: cli.FileOrDash?,  // raw 8-bit RGB, from standard input if it's left out
   max_rows: RowLimit?,      // refuse a grid that needs more rows: N of each color, or R,G,B
-}
+  delay: Delay?,            // scan steadily, D line periods behind the source, or the 'least'
+  blanking: Ticks?,         // with --delay, leave B idle line periods between frames
+} where delay is not none or blanking is none, "--blanking needs --delay"
 
 Command is cli.Cli
-PlanOptions is cli.Cli { grid as "GRID", max_rows as "--max-rows ROWS" }
+
+PlanOptions is cli.Cli {
+  grid as "GRID", max_rows as "--max-rows ROWS", delay as "--delay D", blanking as "--blanking B"
+}
 
 WarpOptions is cli.Cli {
-  grid as "GRID", frames as "FRAMES", max_rows as "--max-rows ROWS"
+  grid as "GRID",
+  frames as "FRAMES",
+  max_rows as "--max-rows ROWS",
+  delay as "--delay D",
+  blanking as "--blanking B"
 }
 
 table Problem   | exit_code: u8 {
   too_many_rows | 1
+  short_delay   | 1
   bad_input     | 2
   lost_output   | 101
 }
@@ -54,7 +68,7 @@ fn main() -> u8 {
   claim after cli.read<Command> returned command { run(command) called }
   claim if run returned _ { result == 0 }
   claim every run failed failure {
-    result != 0 and (result == 1) == (failure.problem is :too_many_rows)
+    result != 0 and (result == 1) == (failure.problem is :too_many_rows | :short_delay)
   }
 
   command = cli.read<Command>("prewarp") catch e { return cli.report(e) }
@@ -71,11 +85,13 @@ fn run(command: Command) {
   claim before print_plan(plan, _) { command is :plan(options) and fits(plan, options.max_rows) }
   claim before warp(plan, _) { command is :warp(options) and fits(plan, options.max_rows) }
 
-  // The grid that was named is read, and the command is carried out once if its plan fits.
+  // The grid that was named is planned as asked, and the command is carried out once if that fits.
   claim read_grid(command.grid()) called and print_plan.calls.size + warp.calls.size <= 1
-  claim after read_grid returned grid {
-    if fits(Plan(grid), command.max_rows()) {
-      is_carried_out(command, grid)
+  claim after read_grid returned grid { plan_for(grid, command.pacing()) called }
+  claim plan_for.calls.size <= 1
+  claim after plan_for returned plan {
+    if fits(plan, command.max_rows()) {
+      is_carried_out(command, plan)
     } else {
       fails Failure { problem: :too_many_rows, .. }
     }
@@ -85,14 +101,29 @@ fn run(command: Command) {
   // only sees to that for standard output.
   claim if succeeds { Stderr.write never returned :failed(_) }
 
-  // Nothing else is a reason to fail, and only a plan that doesn't fit is blamed on its rows.
-  claim fails == (is_over(command.max_rows()) or read_grid failed _ or warp failed _)
+  // Nothing else is a reason to fail, and the rows or the delay are only blamed if they're at
+  // fault.
+  claim fails
+    == (is_over(command.max_rows()) or read_grid failed _ or plan_for failed _ or warp failed _)
   claim (fails Failure { problem: :too_many_rows, .. }) == is_over(command.max_rows())
+  claim (fails Failure { problem: :short_delay, .. }) == (plan_for failed :below_least(_))
+  claim if plan_for failed _ { print_plan never called and warp never called }
 
   match command {
-    :plan(options) => print_plan(plan_within(options.grid, options.max_rows), options.schedule)
-    :warp(options) => warp(plan_within(options.grid, options.max_rows), options.frames?.path())
+    :plan(options) =>
+      print_plan(plan_within(options.grid, command.pacing(), options.max_rows), options.schedule)
+    :warp(options) =>
+      warp(plan_within(options.grid, command.pacing(), options.max_rows), options.frames?.path())
   }
+}
+
+fn Command.pacing(self) -> Pacing? {
+  (delay, blanking) = match self {
+    :plan(options) => (options.delay, options.blanking)
+    :warp(options) => (options.delay, options.blanking)
+  }
+
+  Pacing { delay: try delay, blanking: blanking else 0 }
 }
 
 spec fn Command.grid(self) -> cli.File {
@@ -109,15 +140,15 @@ spec fn Command.max_rows(self) -> RowLimit? {
   }
 }
 
-spec fn is_carried_out(command: Command, grid: Grid) -> Bool {
+spec fn is_carried_out(command: Command, plan: Plan) -> Bool {
   match command {
-    :plan(options) => print_plan(Plan(grid), options.schedule) called
-    :warp(options) => warp(Plan(grid), options.frames?.path()) called
+    :plan(options) => print_plan(plan, options.schedule) called
+    :warp(options) => warp(plan, options.frames?.path()) called
   }
 }
 
 spec fn is_over(max_rows: RowLimit?) -> Bool {
-  any read_grid returned grid { not fits(Plan(grid), max_rows) }
+  any plan_for returned plan { not fits(plan, max_rows) }
 }
 
 spec fn fits(plan: Plan, max_rows: RowLimit?) -> Bool {
@@ -125,10 +156,11 @@ spec fn fits(plan: Plan, max_rows: RowLimit?) -> Bool {
   every color: Color { plan.peak_rows(color) <= limit.rows[Int(color)] }
 }
 
-fn plan_within(grid: cli.File, max_rows: RowLimit?) -> Plan {
+fn plan_within(file: cli.File, asked: Pacing?, max_rows: RowLimit?) -> Plan {
   claim if succeeds { fits(result, max_rows) }
 
-  plan = Plan(read_grid(grid))
+  grid = read_grid(file)
+  plan = plan_for(grid, asked) catch e { fail explain_delay(e) }
   if max_rows is some(limit) {
     limit.check(plan) catch e { fail Failure { problem: :too_many_rows, message: "{e}" } }
   }
@@ -146,12 +178,10 @@ fn read_grid(file: cli.File) -> Grid {
 }
 
 fn print_plan(plan: Plan, as_schedule: Bool) {
-  claim before report.peak_buffering(frame, peaks) {
-    frame == plan.grid.frame and peaks == plan.peaks()
-  }
+  claim before report.summary(reported, peaks) { reported == plan and peaks == plan.peaks() }
 
-  claim after report.peak_buffering returned text { Console.print(text) called }
-  claim report.peak_buffering.calls.size == Int(not as_schedule)
+  claim after report.summary returned text { Console.print(text) called }
+  claim report.summary.calls.size == Int(not as_schedule)
 
   // It prints the schedule or the report, and nothing else.
   claim never uses Stdout except [Console.print]
@@ -161,7 +191,7 @@ fn print_plan(plan: Plan, as_schedule: Bool) {
   if as_schedule {
     Console.print(report.schedule(plan))
   } else {
-    Console.print(report.peak_buffering(plan.grid.frame, plan.peaks()))
+    Console.print(report.summary(plan, plan.peaks()))
   }
 }
 
@@ -169,7 +199,7 @@ fn warp(take plan: Plan, frames: Path?) {
   spec grid = old plan.grid
   claim never uses files except [files.read]
   claim io.reader_or_stdin(frames) called and io.reader_or_stdin.calls.size <= 1
-  claim never fails Failure { problem: :too_many_rows, .. }
+  claim never fails Failure { problem: :too_many_rows | :short_delay, .. }
 
   // The output is every row of every frame, warped, once and in order, and nothing else.
   claim every contents: List<u8> {
@@ -179,7 +209,7 @@ fn warp(take plan: Plan, frames: Path?) {
     }
   }
 
-  // Whole frames are never refused, and a short one only costs the rows that weren't ready.
+  // Whole frames are never refused, and a short one only costs the rows that weren't due.
   claim if succeeds { not has_io_failed() }
   claim every contents: List<u8> {
     succeeds
@@ -189,19 +219,26 @@ fn warp(take plan: Plan, frames: Path?) {
         and io.printed() == filter.ready_output(old plan, contents))
   }
 
-  // Unless the input is empty, the peaks that are measured and reported are the planned ones.
-  claim before report.peak_buffering(frame, peaks) {
-    frame == grid.frame and (peaks == (old plan).peaks() or filter.warp_frames returned 0)
+  // The peaks that are measured and reported are never above the planned ones. They're equal after
+  // one frame, or at a steady pace after two.
+  claim before report.summary(_, peaks) {
+    every color: Color { peaks[Int(color)] <= (old plan).peak_rows(color) }
   }
 
-  claim after report.peak_buffering returned text { print_report(_, text) called }
-  claim report.peak_buffering.calls.size == Int(succeeds or is_report_lost())
+  claim before report.summary(reported, peaks) {
+    reported == old plan
+      and (peaks == reported.peaks()
+        or any filter.warp_frames returned count { count < reported.frames_to_peak() })
+  }
+
+  claim after report.summary returned text { print_report(_, text) called }
+  claim report.summary.calls.size == Int(succeeds or is_report_lost())
 
   var stream = Stream(plan)
   var input = io.reader_or_stdin(frames) catch e { fail bad_input("{e.unquoted()}") }
   frame_count = filter.warp_frames(edit stream, edit input) catch e { fail explain(e) }
 
-  print_report(frame_count, report.peak_buffering(stream.frame(), stream.peaks))
+  print_report(frame_count, report.summary(stream.plan, stream.peaks))
 }
 
 // The report is part of the output, so it can't go by io.print_error, which ignores a failure.
@@ -237,6 +274,17 @@ fn explain(stopped: filter.Stopped) -> Failure {
     :unwritable(e) => Failure {
       problem: :lost_output,
       message: "the output is incomplete: {e.unquoted()}",
+    }
+  }
+}
+
+fn explain_delay(problem: BadDelay) -> Failure {
+  match problem {
+    :above_height(height) =>
+      bad_input("--delay can't be above the frame's height, which is {height}")
+    :below_least(least) => Failure {
+      problem: :short_delay,
+      message: "the grid needs a delay of at least {least}",
     }
   }
 }

@@ -1,7 +1,9 @@
 // These tests run the real main on a simulated machine.
+import tasks
 import server/scenarios { CommandResult, becomes_true, run_command, start_command, write_file }
 import ./model
-import ./samples { Sample, file_text }
+import ./pace { Pace }
+import ./samples { Sample, Slack, file_text }
 
 // Red stays where it is, green moves up half a row, and blue moves up two rows.
 const shift_grid = """
@@ -11,6 +13,16 @@ const shift_grid = """
   2 0  2 0.5  2 2
   0 4  0 4.5  0 6
   2 4  2 4.5  2 6
+  """
+
+// Red repeats the top row, green is turned upside down, and blue stays where it is.
+const flip_grid = """
+  frame 1 4
+  cell 1 4
+  0 0  0 3   0 0
+  1 0  1 3   1 0
+  0 0  0 -1  0 4
+  1 0  1 -1  1 4
   """
 
 const shift_report = """
@@ -41,7 +53,7 @@ fn with_tool(scene: fn()) {
   scenarios.run(
     main,
     autostart: false,
-    files: [("shift", shift_grid), ("bad", "frame 2 4\ncell 0 0")],
+    files: [("shift", shift_grid), ("flip", flip_grid), ("bad", "frame 2 4\ncell 0 0")],
     scene,
   )
 }
@@ -286,5 +298,159 @@ test "a malformed limit is a usage error" with scenarios {
     outcome = run_command("warp shift --max-rows={limit}", input: frame)
     expect outcome.exit_code == 2 and outcome.stdout == ""
     expect outcome.stderr.contains("must be a number of rows")
+  })
+}
+
+test "a paced plan counts the rows of two frames, and reports its delay" with scenarios {
+  expected = """
+    color  peak rows       bytes
+    red            2           2
+    green          5           5
+    blue           5           5
+    total         12          12
+    100.00% of a 1x4 frame
+    delay 4 (least 3), blanking 0
+
+    """
+
+  with_tool(() => {
+    expect run_command("plan flip --delay 4") == CommandResult { stdout: expected }
+    expect run_command("plan shift --delay least --blanking 32768")
+      == CommandResult { stdout: shift_report + "delay 2 (least 2), blanking 32768\n" }
+  })
+}
+
+test "paced peaks may exceed a frame" with scenarios {
+  with_tool(() => {
+    write_file("pixel", "frame 1 1\ncell 1 1\n" + "0 0  0 0  0 0\n".repeat(4))
+    expect run_command("plan pixel --delay 1").stdout.contains("\n200.00% of a 1x1 frame\n")
+  })
+}
+
+test "a paced schedule gives each row's tick" with scenarios {
+  header = "output_row,tick,discard_red,discard_green,discard_blue\n"
+  with_tool(() => {
+    expect run_command("plan shift --delay 3 --schedule" + each("", " --blanking 7"))
+      == CommandResult { stdout: header + "0,3,0,0,2\n1,4,1,1,3\n2,5,2,2,\n3,6,3,3,\n" }
+  })
+}
+
+test "a delay that's too short or too long is refused before the rows are" with scenarios {
+  command = each("plan", "warp")
+  with_tool(() => {
+    expect run_command("{command} shift --delay 1 --max-rows 0", input: frame)
+      == failure(1, "the grid needs a delay of at least 2")
+    expect run_command("{command} shift --delay 5 --max-rows 0", input: frame)
+      == failure(2, "--delay can't be above the frame's height, which is 4")
+  })
+}
+
+test "a malformed pace is a usage error" with scenarios {
+  command = each("plan", "warp")
+  (options, blamed) = each(
+    ("--delay=", "--delay"),
+    ("--delay -1", "--delay"),
+    ("--delay 2.0", "--delay"),
+    ("--delay most", "--delay"),
+    ("--delay 99999999999999999999", "--delay"),
+    ("--delay 1 --blanking -1", "--blanking"),
+    ("--delay 2 --blanking 32769", "--blanking"),
+    ("--blanking 0", "--blanking needs --delay"),
+  )
+
+  with_tool(() => {
+    outcome = run_command("{command} shift {options}", input: frame)
+    expect outcome.exit_code == 2 and outcome.stdout == ""
+    expect outcome.stderr.contains(blamed)
+  })
+}
+
+test "at a pace, the limit is on the peaks of an endless run" with scenarios {
+  with_tool(() => {
+    expect run_command(
+      "warp flip --delay least --blanking 2 --max-rows 1,4,4",
+      input: "Aa0Bb1Cc2Dd3",
+    ) == failure(1, "the grid needs more rows than allowed: 2 of red (limit 1)")
+
+    outcome = run_command(
+      "warp flip --delay least --max-rows 2,4,4",
+      input: "Aa0Bb1Cc2Dd3Ww6Xx7Yy8Zz9Kk4Ll5Mm4Nn5",
+    )
+    expect outcome.exit_code == 0 and outcome.stdout == "Ad0Ac1Ab2Aa3Wz6Wy7Wx8Ww9Kn4Km5Kl4Kk5"
+  })
+}
+
+test "at a pace, both commands report the model's peaks" (sample: Sample, slack: Slack)
+    with scenarios {
+  grid = sample.grid()
+  Pace { delay, blanking, .. } = slack.pace(grid)
+  options = "grid --delay {delay} --blanking {blanking}"
+  frames = sample.frames(2)
+  with_tool(() => {
+    write_file("grid", file_text(grid))
+    planned = run_command("plan {options}").stdout
+    expect peaks_in(planned.lines()[1..4]) == model.paced_run(grid, delay, blanking, 3).peak_rows
+    expect planned.lines()[6..]
+      == ["delay {delay} (least {model.least_delay(grid)}), blanking {blanking}"]
+    expect run_command("warp {options}", input: frames[0] + frames[1]).stderr
+      == "warped 2 frames\n{planned}"
+
+    alone = run_command("warp {options}", input: frames[0]).stderr
+    expect peaks_in(alone.lines()[2..5]) == model.paced_run(grid, delay, blanking, 1).peak_rows
+  })
+}
+
+fn peaks_in(lines: [Str]) -> List<Int> { lines.filter_map(line => line.words().list()[1].to_int()) }
+
+test "while warp waits for a row, just those due before its tick are out" with scenarios {
+  (delay, blanking) = (each(2, 4), each(0, 1, 9))
+  expected = shifted_frame + shifted_frame
+  ticks = List.filled_by(9, index => index / 4 * (4 + blanking) + index % 4)
+  with_tool(() => {
+    process = start_command("warp shift --delay {delay} --blanking {blanking}")
+    for index in 0..8 {
+      process.type_bytes(frame[index % 4 * 6..][..6])
+      _ = tasks.sleep(1s)
+      due = ticks.count(tick => tick + delay < ticks[index + 1])
+      expect process.stdout_bytes() == expected[..due * 6]
+    }
+
+    process.close_input()
+    expect process.wait_for_exit(1s) == 0
+    expect process.stdout_bytes() == expected
+  })
+}
+
+test "a short frame doesn't cost the whole one before it any rows" with scenarios {
+  with_tool(() => {
+    expect run_command(
+      "warp shift --delay 4",
+      input: "Aa0Bb1Cc2Dd3Ee4Ff5Gg6Hh7Ss9Tt8Uu7Vv6Ww5Xx4Yy",
+    )
+      == CommandResult {
+        ..failure(2, "the last frame has only 20 of its 24 bytes"),
+        stdout: "Ab4Bc5Cd6De7Ef\u{0}Fg\u{0}G4\u{0}H4\u{0}",
+      }
+  })
+}
+
+test "wherever paced input ends, its last frame gives just the rows that were due" (
+  sample: Sample,
+  slack: Slack,
+  cut: u16,
+) with scenarios {
+  Pace { delay, blanking, .. } = slack.pace(sample.grid())
+  frames = sample.frames(3)
+  (frame_size, row_size) = (frames[0].size, 3 * sample.width)
+  end = Int(cut) % (3 * frame_size)
+  received = end % frame_size
+  due = max(received / row_size - delay, 0)
+  expected = frames.flat_map(each => model.warp(sample.grid(), each))
+  with_tool(() => {
+    write_file("grid", file_text(sample.grid()))
+    write_file("frames", (frames[0] + frames[1] + frames[2])[..end])
+    process = start_command("warp grid frames --delay {delay} --blanking {blanking}")
+    expect process.wait_for_exit(1m) == if received == 0 { 0 } else { 2 }
+    expect process.stdout_bytes() == expected[..end - received + due * row_size]
   })
 }

@@ -51,6 +51,11 @@ pub spec fn is_enough_delay(delay: Int, grid: Grid) -> Bool {
   }
 }
 
+// Whether this delay and every longer one is enough, and no shorter one is.
+pub spec fn is_least_delay(least: Int, grid: Grid) -> Bool {
+  least >= 0 and every delay: Size { is_enough_delay(delay, grid) == (delay >= least) }
+}
+
 pub spec fn samples_nothing_past(deepest: Int, grid: Grid, color: Color, y: Int) -> Bool {
   every row in 0..grid.frame.height {
     if samples_row(grid, color, y, row) { row <= deepest }
@@ -143,7 +148,7 @@ pub fn Plan.at_pace(take self, pace: Pace) -> Plan {
 
 pub fn Plan.least_delay(self) -> Int {
   claim 0 <= result < @grid.frame.height
-  claim every delay: Size { is_enough_delay(delay, @grid) == (delay >= result) }
+  claim is_least_delay(result, @grid)
   claim every y, newest in @ready_after { newest <= y + result }
 
   var least = 0

@@ -2,8 +2,19 @@
 import ./picture { Color, Extent, bytes_per_pixel }
 import ./plan { Plan }
 
-pub fn peak_buffering(frame: Extent, peaks: [Int; 3]) -> Text {
-  proved require every rows in peaks { 0 <= rows <= frame.height }
+pub fn summary(plan: Plan, peaks: [Int; 3]) -> Text {
+  proved require every rows in peaks { 0 <= rows <= 2 * plan.grid.frame.height }
+
+  var text = peak_buffering(plan.grid.frame, peaks)
+  if plan.pace is some(pace) {
+    text += "\ndelay {pace.delay} (least {plan.least_delay()}), blanking {pace.blanking}"
+  }
+
+  text
+}
+
+fn peak_buffering(frame: Extent, peaks: [Int; 3]) -> Text {
+  proved require every rows in peaks { 0 <= rows <= 2 * frame.height }
 
   var lines: List<Text> = [table_line("color", "peak rows", "bytes")], total = 0
   for color in Color.all {
@@ -24,9 +35,10 @@ fn table_line(label: Str, rows: Str, bytes: Str) -> Text {
 
 // Returns CSV with a line for each output row. A cell with several rows has spaces between them.
 pub fn schedule(plan: Plan) -> Text {
-  var text = "output_row,after_source_row,discard_red,discard_green,discard_blue"
-  for y, source_row in plan.ready_after {
-    text += "\n{y},{source_row}"
+  clock = if plan.pace is none { "after_source_row" } else { "tick" }
+  var text = "output_row,{clock},discard_red,discard_green,discard_blue"
+  for y, tick in plan.due {
+    text += "\n{y},{tick}"
     for color in Color.all {
       text += "," + plan.discards(color, y).map(row => "{row}").join(" ")
     }
