@@ -7,7 +7,7 @@ import system
 import ./filter
 import ./grid { Grid }
 import ./grid_file
-import ./pace { Ticks }
+import ./pace { Hertz, Ticks }
 import ./pacing { BadDelay, Delay, Pacing, plan_for }
 import ./picture { Color }
 import ./plan { Plan }
@@ -27,7 +27,10 @@ data PlanOptions {
   schedule: Bool,       // print instead, as CSV, when each row is written and discarded
   delay: Delay?,        // scan steadily, D line periods behind the source, or the 'least'
   blanking: Ticks?,     // with --delay, leave B idle line periods between frames
-} where delay is not none or blanking is none, "--blanking needs --delay"
+  refresh: Hertz?,      // with --delay, report the latency at HZ frames a second
+}
+  where delay is not none or blanking is none, "--blanking needs --delay",
+    delay is not none or refresh is none, "--refresh needs --delay"
 
 data WarpOptions {
   grid: cli.File,
@@ -35,12 +38,19 @@ data WarpOptions {
   max_rows: RowLimit?,      // refuse a grid that needs more rows: N of each color, or R,G,B
   delay: Delay?,            // scan steadily, D line periods behind the source, or the 'least'
   blanking: Ticks?,         // with --delay, leave B idle line periods between frames
-} where delay is not none or blanking is none, "--blanking needs --delay"
+  refresh: Hertz?,          // with --delay, report the latency at HZ frames a second
+}
+  where delay is not none or blanking is none, "--blanking needs --delay",
+    delay is not none or refresh is none, "--refresh needs --delay"
 
 Command is cli.Cli
 
 PlanOptions is cli.Cli {
-  grid as "GRID", max_rows as "--max-rows ROWS", delay as "--delay D", blanking as "--blanking B"
+  grid as "GRID",
+  max_rows as "--max-rows ROWS",
+  delay as "--delay D",
+  blanking as "--blanking B",
+  refresh as "--refresh HZ"
 }
 
 WarpOptions is cli.Cli {
@@ -48,7 +58,8 @@ WarpOptions is cli.Cli {
   frames as "FRAMES",
   max_rows as "--max-rows ROWS",
   delay as "--delay D",
-  blanking as "--blanking B"
+  blanking as "--blanking B",
+  refresh as "--refresh HZ"
 }
 
 table Problem   | exit_code: u8 {
@@ -118,12 +129,12 @@ fn run(command: Command) {
 }
 
 fn Command.pacing(self) -> Pacing? {
-  (delay, blanking) = match self {
-    :plan(options) => (options.delay, options.blanking)
-    :warp(options) => (options.delay, options.blanking)
+  (delay, blanking, refresh) = match self {
+    :plan(options) => (options.delay, options.blanking, options.refresh)
+    :warp(options) => (options.delay, options.blanking, options.refresh)
   }
 
-  Pacing { delay: try delay, blanking: blanking else 0 }
+  Pacing { delay: try delay, blanking: blanking else 0, refresh }
 }
 
 spec fn Command.grid(self) -> cli.File {

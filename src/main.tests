@@ -330,7 +330,7 @@ test "paced peaks may exceed a frame" with scenarios {
 test "a paced schedule gives each row's tick" with scenarios {
   header = "output_row,tick,discard_red,discard_green,discard_blue\n"
   with_tool(() => {
-    expect run_command("plan shift --delay 3 --schedule" + each("", " --blanking 7"))
+    expect run_command("plan shift --delay 3 --schedule" + each("", " --blanking 7 --refresh 90"))
       == CommandResult { stdout: header + "0,3,0,0,2\n1,4,1,1,3\n2,5,2,2,\n3,6,3,3,\n" }
   })
 }
@@ -356,6 +356,10 @@ test "a malformed pace is a usage error" with scenarios {
     ("--delay 1 --blanking -1", "--blanking"),
     ("--delay 2 --blanking 32769", "--blanking"),
     ("--blanking 0", "--blanking needs --delay"),
+    ("--delay 2 --refresh 0", "--refresh"),
+    ("--delay 2 --refresh 1001", "--refresh"),
+    ("--delay 2 --refresh 59.94", "--refresh"),
+    ("--refresh 90", "--refresh needs --delay"),
   )
 
   with_tool(() => {
@@ -452,5 +456,15 @@ test "wherever paced input ends, its last frame gives just the rows that were du
     process = start_command("warp grid frames --delay {delay} --blanking {blanking}")
     expect process.wait_for_exit(1m) == if received == 0 { 0 } else { 2 }
     expect process.stdout_bytes() == expected[..end - received + due * row_size]
+  })
+}
+
+test "a refresh rate adds the latency to both reports" with scenarios {
+  options = "shift --delay least --blanking 1 --refresh 90"
+  expected = shift_report + "delay 2 (least 2), blanking 1\nlatency 4444 us at 90 Hz\n"
+  with_tool(() => {
+    expect run_command("plan {options}") == CommandResult { stdout: expected }
+    expect run_command("warp {options}", input: frame)
+      == CommandResult { stdout: shifted_frame.utf8_lossy(), stderr: "warped 1 frame\n{expected}" }
   })
 }

@@ -1,6 +1,6 @@
 // The pace that a user asks for, and whether a grid can keep it.
 import ./grid { Grid }
-import ./pace { Pace, Ticks }
+import ./pace { Hertz, Pace, Ticks }
 import ./plan { Plan, is_enough_delay, is_least_delay }
 
 pub type Delay = least | ticks(Ticks)
@@ -19,7 +19,7 @@ pub Delay is FromText {
   }
 }
 
-pub data Pacing { delay: Delay, blanking: Ticks }
+pub data Pacing { delay: Delay, blanking: Ticks, refresh: Hertz? }
 
 pub type BadDelay = above_height(Int) | below_least(Int)
 
@@ -42,13 +42,13 @@ pub fn plan_for(take grid: Grid, asked: Pacing?) -> Plan fails BadDelay {
   if delay > height { fail :above_height(height) }
   if delay < least { fail :below_least(least) }
 
-  plan.at_pace(Pace { delay, blanking: pacing.blanking })
+  plan.at_pace(Pace { delay, blanking: pacing.blanking, refresh: pacing.refresh })
 }
 
 pub spec fn is_as_asked(plan: Plan, asked: Pacing?) -> Bool {
   pacing = asked else return plan.pace is none
   steady = plan.pace else return false
-  steady.blanking == pacing.blanking and match pacing.delay {
+  steady.blanking == pacing.blanking and steady.refresh == pacing.refresh and match pacing.delay {
     :least => is_least_delay(steady.delay, plan.grid)
     :ticks(count) => steady.delay == count
   }

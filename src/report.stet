@@ -8,6 +8,9 @@ pub fn summary(plan: Plan, peaks: [Int; 3]) -> Text {
   var text = peak_buffering(plan.grid.frame, peaks)
   if plan.pace is some(pace) {
     text += "\ndelay {pace.delay} (least {plan.least_delay()}), blanking {pace.blanking}"
+    if pace.refresh is some(refresh) {
+      text += "\nlatency {pace.latency(plan.grid.frame.height, refresh)} us at {refresh} Hz"
+    }
   }
 
   text
