@@ -1,9 +1,11 @@
 // The loop that passes rows from the input through the stream to standard output.
+part proofs/filter
+
 import io
 import system
 import ./plan { Plan }
-import ./stream { Stream }
-import ./whole_frame { frame_at, frame_bytes, output_rows, warped_frames, warped_rows }
+import ./stream { Stream, due_rows_are_out }
+import ./whole_frame { frame_at, frame_bytes, input_row, output_rows, warped_frames, warped_rows }
 
 // Why the output stops short of the input's end.
 pub type Stopped =
@@ -81,23 +83,93 @@ pub fn warp_frames(edit stream: Stream, edit input: io.Reader) -> Int fails Stop
   }
 
   size = stream.row_bytes()
+  proof due_rows_are_out(stream)
   while wait_for(edit input, size) >= size {
+    invariant identical(stream.plan, old stream.plan)
+      and stream.is_waiting()
+      and not stream.is_closed
+    invariant input.name == old input.name and input.end == old input.end
+    invariant input.position() == stream.rows_in() * size
+    invariant input.position() % size == 0
+      and stream.rows_out() == stream.plan.rows_due_in_run(input.position() / size)
+    invariant every contents: List<u8> {
+      if is_reading(input, contents) {
+        input.position() <= contents.size
+          and stream.may_be_reading(contents)
+          and io.printed() == output_rows(grid, contents, 0, stream.rows_out())
+      }
+    }
+
+    spec written = stream.rows_out()
+    prove every contents: List<u8> {
+      if is_reading(input, contents) {
+        input.buffered()[..size] == input_row(grid, contents, stream.rows_in())
+      }
+    }
+
     stream.push(input.buffered()[..size])
     input.skip(size)
     write_due_rows(edit stream)
+    proof due_rows_are_out(stream)
+    proof whole_frame.index_splits(stream.rows_in(), size, 0)
+    proof whole_frame.output_rows_join(grid, written, stream.rows_out())
   }
 
+  spec written = stream.rows_out()
   stream.close()
   write_due_rows(edit stream)
+  proof due_rows_are_out(stream)
+  proof whole_frame.output_rows_join(grid, written, stream.rows_out())
+  prove every contents: List<u8> {
+    if is_reading(input, contents) {
+      contents.size == stream.rows_in() * size + input.buffered().size
+        and io.printed() == output_rows(grid, contents, 0, stream.rows_out())
+    }
+  }
+
   flush()
 
   received = stream.current.rows_read * size + input.buffered().size
+  prove every contents: List<u8> {
+    if is_reading(input, contents) {
+      if received > 0 {
+        contents.size % frame_bytes(grid) != 0
+          and io.printed() == ready_output(old stream.plan, contents)
+      } else {
+        io.printed() == warped_frames(grid, contents, stream.frames_read)
+      }
+    }
+  } by {
+    output_ends_with_the_input(stream, contents, input.buffered().size)
+  }
+
   if received > 0 { fail :cut_short(received, stream.frame().height * size) }
   stream.frames_read
 }
 
 fn write_due_rows(edit stream: Stream) {
-  while stream.pull() is some(warped) { Stdout.write(warped) }
+  claim stream.is_waiting() and has_written_since(old stream, stream)
+
+  while stream.pull() is some(warped) {
+    invariant has_written_since(old stream, stream)
+
+    Stdout.write(warped)
+  }
+}
+
+// The stream has taken nothing in, and the rows that it gave out are all that has been printed.
+spec fn has_written_since(before: Stream, now: Stream) -> Bool {
+  identical(now.plan, before.plan)
+    and now.is_closed == before.is_closed
+    and now.rows_in() == before.rows_in()
+    and now.rows_out() >= before.rows_out()
+    and every contents: List<u8> {
+      if before.may_be_reading(contents) {
+        now.may_be_reading(contents)
+          and io.printed()
+            == output_rows(now.plan.grid, contents, before.rows_out(), now.rows_out())
+      }
+    }
 }
 
 // Returns how many bytes are buffered, which is less than size only at the end of the input. The

@@ -2,7 +2,7 @@
 part proofs/frame_warp
 
 import ./picture { Color, bytes_per_pixel }
-import ./plan { Plan }
+import ./plan { Plan, due_rows_come_first, rows_in_frame }
 import ./row_buffer { RowBuffer }
 import ./whole_frame {
   Position, color_of, is_frame, is_warped_row, plane_of, samples_row, source_of, touches_row,
@@ -66,7 +66,7 @@ pub fn FrameWarp.new(plan: Plan, rows_written: Size = 0) -> FrameWarp {
   }
 }
 
-pub fn FrameWarp.held(self, color: Color) -> Int { @buffers[Int(color)].held }
+pub fn FrameWarp.held(self, color: Color) -> Size { @buffers[Int(color)].held }
 
 // The buffers are already empty, since each row was discarded at its last use.
 pub fn FrameWarp.restart(edit self, plan: Plan) {

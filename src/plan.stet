@@ -1,5 +1,7 @@
 // Works out, from the grid and any pace, when each output row is written and each source row
 // discarded. Time counts in ticks from a frame's start, and source row r arrives at tick r.
+part proofs/plan
+
 import ./grid { Grid }
 import ./pace { Pace }
 import ./picture { Color, Length, Point }
@@ -152,7 +154,15 @@ pub fn Plan.least_delay(self) -> Int {
   claim every y, newest in @ready_after { newest <= y + result }
 
   var least = 0
-  for y, newest in @ready_after { least = max(least, newest - y) }
+  spec var at = 0
+  for y, newest in @ready_after {
+    invariant 0 <= at < @grid.frame.height and (least == 0 or @ready_after[at] == at + least)
+
+    spec at = if newest - y > least { y } else { at }
+    least = max(least, newest - y)
+  }
+
+  proof longest_wait_is_the_least_delay(self, least, at)
   least
 }
 
@@ -186,6 +196,7 @@ pub spec fn Plan.rows_due(self, tick: Int) -> Int {
   opaque
 
   claim 0 <= result <= @grid.frame.height
+  claim if tick == 0 { result == 0 }
 
   @due.count(due => due < tick)
 }
@@ -198,6 +209,40 @@ pub spec fn Plan.rows_due_in_run(self, source_row: Int) -> Int {
   (frame, tick) = (source_row / height, source_row % height)
   earlier = if frame == 0 { 0 } else { (frame - 1) * height + @rows_due(@period() + tick) }
   earlier + @rows_due(tick)
+}
+
+// At a steady pace, output row y of one frame is due before a source row of any other just when
+// its tick is the earlier one.
+pub proof fn rows_are_due_at_their_ticks(plan: Plan, shown: Int, y: Int, arriving: Int, row: Int) {
+  spec height = plan.grid.frame.height
+
+  require shown >= 0, 0 <= y < height, arriving >= 0, 0 <= row < height
+
+  claim if plan.pace is some(steady) {
+    period = height + steady.blanking
+    (shown * height + y < plan.rows_due_in_run(arriving * height + row))
+      == (shown * period + y + steady.delay < arriving * period + row)
+  }
+
+  whole_frame.index_splits(arriving, height, row)
+  steady_rows_due(plan, row)
+  steady_rows_due(plan, plan.period() + row)
+}
+
+// Without a pace, it's due just when the source row that it waits for has arrived.
+pub proof fn rows_are_due_once_ready(plan: Plan, shown: Int, y: Int, arriving: Int, row: Int) {
+  spec height = plan.grid.frame.height
+
+  require plan.pace is none, shown >= 0, 0 <= y < height, arriving >= 0, 0 <= row < height
+
+  claim (shown * height + y < plan.rows_due_in_run(arriving * height + row))
+    == (shown * height + plan.ready_after[y] < arriving * height + row)
+
+  whole_frame.index_splits(arriving, height, row)
+  due_rows_come_first(plan, row)
+  due_rows_come_first(plan, height + row)
+  prove plan.due[y] == plan.ready_after[y] and plan.due[height - 1] < height
+  prove plan.rows_due(height + row) == height
 }
 
 pub spec fn Plan.last_use(self, color: Color, row: Int) -> Int {
@@ -322,9 +367,13 @@ fn peak(last_tick: [Int], period: Size) -> Int {
   spec var peak_at = 0
   for tick in 0..last_tick.size {
     invariant most == if tick == 0 { 0 } else { rows_in_run(last_tick, period, peak_at) }
+    invariant 0 <= peak_at < last_tick.size
+    invariant every earlier in 0..tick { rows_in_run(last_tick, period, earlier) <= most }
 
+    proof only_lingering_rows_count(last_tick, period, tick)
     held = last_tick[..tick + 1].count(last => last >= tick)
       + lingering.count(last => last >= period + tick)
+    prove held == rows_in_run(last_tick, period, tick)
     spec peak_at = if held >= most { tick } else { peak_at }
     most = max(most, held)
   }

@@ -6,7 +6,7 @@ pub type RowBuffer {
   pub readonly color: Color,
   pub readonly width: Length,
   pub readonly rows: List<List<u8>>,  // by source row, and empty unless that row is held
-  pub readonly held: Int = 0,
+  pub readonly held: Size = 0,
 }
   claim every pixels in @rows { pixels.is_empty() or pixels.size == @width }
   claim @held == @rows.count(pixels => not pixels.is_empty())

@@ -1,10 +1,13 @@
-// Warps frames a row at a time, by the plan's clock, holding only the source rows that it calls
-// for.
+// Warps frames a row at a time, holding only the source rows that the plan calls for.
 must not panic
+
+part proofs/stream
 
 import ./frame_warp { FrameWarp }
 import ./picture { Color, Extent, bytes_per_pixel }
-import ./plan { Plan, rows_in_run }
+import ./plan {
+  Plan, due_rows_come_first, due_rows_only_grow, frames_go_out_in_turn, rows_in_frame, rows_in_run,
+}
 import ./whole_frame { input_frame, input_row, output_row }
 
 // At a steady pace, the previous frame's last rows may be written while the current one arrives.
@@ -79,7 +82,19 @@ pub fn Stream.push(edit self, raw_row: [u8]) {
 
   claim terminates
 
+  spec before = self
+  prove every input: List<u8> {
+    input_row(@plan.grid, input, @rows_in())
+      == input_frame(@plan.grid, input, @frames_read)[@current.rows_read]
+  } by {
+    whole_frame.rows_belong_to_a_frame(@plan.grid, input, @frames_read, @current.rows_read)
+  }
+
+  proof due_rows_only_grow(@plan, @plan.period() + @current.rows_read)
   @current.store(@plan, raw_row)
+  proof held_rows_are_planned(before, @current, :red)
+  proof held_rows_are_planned(before, @current, :green)
+  proof held_rows_are_planned(before, @current, :blue)
   for at, color in Color.all {
     @peaks[at] = max(@peaks[at], @previous.held(color) + @current.held(color))
   }
@@ -103,11 +118,37 @@ pub fn Stream.pull(edit self) -> List<u8>? {
 
   if @current.rows_read == @frame().height and not @has_leftovers() { @start_frame() }
   if not @has_due_row() { return none }
-  if @has_leftovers() { @previous.next_row(@plan) } else { @current.next_row(@plan) }
+
+  spec index = @frames_read - Int(@has_leftovers())
+  spec y = if @has_leftovers() { @previous.rows_written } else { @current.rows_written }
+  proof due_rows_come_first(@plan, @current.rows_read)
+  proof due_rows_come_first(@plan, @plan.period() + @current.rows_read)
+  output = if @has_leftovers() { @previous.next_row(@plan) } else { @current.next_row(@plan) }
+  prove every input: List<u8> {
+    if (old self).may_be_reading(input) {
+      output == output_row(@plan.grid, input, index * @plan.grid.frame.height + y)
+    }
+  } by {
+    whole_frame.warped_row_is_unique(output, @plan.grid, input_frame(@plan.grid, input, index), y)
+    whole_frame.rows_belong_to_a_frame(@plan.grid, input, index, y)
+  }
+
+  output
 }
 
 // Ends the input. The rest of the last whole frame is then due, but no more of a short one.
 pub fn Stream.close(edit self) { @is_closed = true }
+
+// Without a pace, or once the input has ended, a frame that has been read is written in full, and
+// leaves nothing behind.
+pub proof fn nothing_outlasts_its_frame(stream: Stream, color: Color) {
+  require stream.is_waiting(), stream.current.rows_read == 0
+  require stream.plan.pace is none or stream.is_closed
+  claim not stream.has_leftovers()
+  claim stream.previous.held(color) == 0 and stream.current.held(color) == 0
+
+  frame_warp.nothing_is_left(stream.previous, stream.plan, color)
+}
 
 // These two count the rows of all frames.
 pub spec fn Stream.rows_in(self) -> Int { @frames_read * @frame().height + @current.rows_read }

@@ -24,12 +24,39 @@ proof fn storing_follows_the_plan(
   claim holds_wanted_rows(buffer, plan, color, before.received + [raw_row], before.rows_written)
 
   arrives_before_last_use(plan, color, row)
+  due_rows_come_first(plan, row)
 }
 
 proof fn arrives_before_last_use(plan: Plan, color: Color, row: Int) {
   require 0 <= row < plan.grid.frame.height
   claim plan.last_use(color, row) < plan.grid.frame.height
   claim if plan.last_use(color, row) >= 0 { row <= plan.ready_after[plan.last_use(color, row)] }
+}
+
+pub proof fn held_rows_are_counted(warp: FrameWarp, plan: Plan, color: Color, tick: Int) {
+  require warp.follows(plan), tick >= 0
+  require warp.rows_read == min(tick + 1, plan.grid.frame.height),
+    warp.rows_written == plan.rows_due(tick)
+  claim warp.held(color) == rows_in_frame(plan.last_ticks(color), tick)
+
+  due_rows_come_first(plan, tick)
+  counts_agree(warp.buffers[Int(color)].rows, plan.last_ticks(color), tick)
+}
+
+proof fn counts_agree(rows: [List<u8>], last_tick: [Int], tick: Int) {
+  require rows.size <= last_tick.size, tick >= 0
+  require every row, pixels in rows { pixels.is_empty() == (row > tick or last_tick[row] < tick) }
+  claim rows.count(pixels => not pixels.is_empty())
+    == last_tick[..min(tick + 1, rows.size)].count(last => last >= tick)
+
+  if rows.size > 0 { counts_agree(rows[..rows.size - 1], last_tick, tick) }
+}
+
+// A frame that has been written in full leaves nothing behind for the next.
+pub proof fn nothing_is_left(warp: FrameWarp, plan: Plan, color: Color) {
+  require warp.follows(plan), warp.rows_written == plan.grid.frame.height
+  claim every pixels in warp.buffers[Int(color)].rows { pixels.is_empty() }
+  claim warp.held(color) == 0
 }
 
 proof fn sampled_rows_are_held(warp: FrameWarp, plan: Plan, color: Color, x: Int) {

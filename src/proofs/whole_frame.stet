@@ -28,18 +28,42 @@ pub proof fn warped_row_is_unique(output: [u8], grid: Grid, frame: [List<u8>], y
   claim output == warped_row(grid, frame, y)
 }
 
-pub proof fn warped_rows_join(grid: Grid, frame: [List<u8>], middle: Int, end: Int) {
-  require 0 <= middle <= end
-  claim warped_rows(grid, frame, 0, end)
-    == warped_rows(grid, frame, 0, middle) + warped_rows(grid, frame, middle, end)
+pub proof fn index_splits(count: Int, size: Int, rest: Int) {
+  require count >= 0, 0 <= rest < size
+  claim (count * size + rest) / size == count and (count * size + rest) % size == rest
 }
 
-pub proof fn frame_grows_by_a_row(grid: Grid, input: [u8], start: Int, y: Int) {
-  require 0 <= y < grid.frame.height
+pub proof fn rows_belong_to_a_frame(grid: Grid, input: [u8], index: Int, y: Int) {
+  require index >= 0, 0 <= y < grid.frame.height
 
-  spec frame = frame_at(grid, input, start)
-  claim is_frame(frame, grid)
-  claim frame[..y + 1] == frame[..y] + [row_at(grid, input, start + y * 3 * grid.frame.width)]
+  spec frame = input_frame(grid, input, index)
+  claim input_row(grid, input, index * grid.frame.height + y) == frame[y]
+  claim output_row(grid, input, index * grid.frame.height + y) == warped_row(grid, frame, y)
+
+  index_splits(index, grid.frame.height, y)
+}
+
+pub proof fn output_rows_join(grid: Grid, middle: Int, end: Int) {
+  require 0 <= middle <= end
+  claim every input: List<u8> {
+    output_rows(grid, input, 0, end)
+      == output_rows(grid, input, 0, middle) + output_rows(grid, input, middle, end)
+  }
+}
+
+pub proof fn output_rows_make_frames(grid: Grid, input: [u8], count: Int, rows: Int) {
+  require count >= 0, 0 <= rows <= grid.frame.height
+  claim output_rows(grid, input, 0, count * grid.frame.height + rows)
+    == warped_frames(grid, input, count)
+      + warped_rows(grid, input_frame(grid, input, count), 0, rows)
+  decreases (count, rows)
+
+  if rows > 0 {
+    output_rows_make_frames(grid, input, count, rows - 1)
+    rows_belong_to_a_frame(grid, input, count, rows - 1)
+  } else if count > 0 {
+    output_rows_make_frames(grid, input, count - 1, grid.frame.height)
+  }
 }
 
 proof fn identity_returns_the_rows(grid: Grid, input: [u8], start: Int, end: Int) {
