@@ -156,8 +156,6 @@ pub fn Plan.least_delay(self) -> Int {
   var least = 0
   spec var at = 0
   for y, newest in @ready_after {
-    invariant 0 <= at < @grid.frame.height and (least == 0 or @ready_after[at] == at + least)
-
     spec at = if newest - y > least { y } else { at }
     least = max(least, newest - y)
   }
@@ -226,7 +224,6 @@ pub proof fn rows_are_due_at_their_ticks(plan: Plan, shown: Int, y: Int, arrivin
 
   whole_frame.index_splits(arriving, height, row)
   steady_rows_due(plan, row)
-  steady_rows_due(plan, plan.period() + row)
 }
 
 // Without a pace, it's due just when the source row that it waits for has arrived.
@@ -238,11 +235,9 @@ pub proof fn rows_are_due_once_ready(plan: Plan, shown: Int, y: Int, arriving: I
   claim (shown * height + y < plan.rows_due_in_run(arriving * height + row))
     == (shown * height + plan.ready_after[y] < arriving * height + row)
 
-  whole_frame.index_splits(arriving, height, row)
   due_rows_come_first(plan, row)
   due_rows_come_first(plan, height + row)
   prove plan.due[y] == plan.ready_after[y] and plan.due[height - 1] < height
-  prove plan.rows_due(height + row) == height
 }
 
 pub spec fn Plan.last_use(self, color: Color, row: Int) -> Int {
@@ -370,7 +365,6 @@ fn peak(last_tick: [Int], period: Size) -> Int {
     invariant 0 <= peak_at < last_tick.size
     invariant every earlier in 0..tick { rows_in_run(last_tick, period, earlier) <= most }
 
-    proof only_lingering_rows_count(last_tick, period, tick)
     held = last_tick[..tick + 1].count(last => last >= tick)
       + lingering.count(last => last >= period + tick)
     prove held == rows_in_run(last_tick, period, tick)

@@ -130,7 +130,6 @@ pub fn Stream.pull(edit self) -> List<u8>? {
     }
   } by {
     whole_frame.warped_row_is_unique(output, @plan.grid, input_frame(@plan.grid, input, index), y)
-    whole_frame.rows_belong_to_a_frame(@plan.grid, input, index, y)
   }
 
   output

@@ -16,7 +16,7 @@ proof fn waits_on_time(stream: Stream) {
 
   due_rows_come_first(plan, tick)
   due_rows_come_first(plan, plan.period() + tick)
-  frames_go_out_in_turn(plan, tick)
+  frames_go_out_in_turn(plan, tick)  // So the previous frame never holds up a row that's due.
 }
 
 pub proof fn due_rows_are_out(stream: Stream) {
@@ -29,7 +29,6 @@ pub proof fn due_rows_are_out(stream: Stream) {
     }
 
   waits_on_time(stream)
-  whole_frame.index_splits(stream.frames_read, stream.frame().height, stream.current.rows_read)
 }
 
 proof fn held_rows_are_planned(before: Stream, current: FrameWarp, color: Color) {

@@ -39,8 +39,6 @@ pub proof fn rows_belong_to_a_frame(grid: Grid, input: [u8], index: Int, y: Int)
   spec frame = input_frame(grid, input, index)
   claim input_row(grid, input, index * grid.frame.height + y) == frame[y]
   claim output_row(grid, input, index * grid.frame.height + y) == warped_row(grid, frame, y)
-
-  index_splits(index, grid.frame.height, y)
 }
 
 pub proof fn output_rows_join(grid: Grid, middle: Int, end: Int) {
