@@ -49,6 +49,15 @@ expect_text sum '3211450306 921600'
 expect_exit 1 "$PROGRAM" warp "$lens" small.rgb --max-rows 28
 test ! -s out
 
+# At a steady pace, the lens needs more rows and starts 38 late, but gives the same picture.
+expect_exit 0 "$PROGRAM" warp "$lens" small.rgb --delay least --max-rows 73,75,77
+expect_text err 'delay 38 (least 38), blanking 0'
+cksum < out > sum
+expect_text sum '3211450306 921600'
+
+expect_exit 1 "$PROGRAM" plan "$lens" --delay 38 --max-rows 72
+expect_text err '73 of red (limit 72), 75 of green (limit 72), 77 of blue (limit 72)'
+
 # Warps a copy of two.rgb, and runs a command once the output has begun. The frames are far larger
 # than a pipe, so most of them are still to be read.
 warp_during() {
