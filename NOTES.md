@@ -21,7 +21,7 @@ None.
 - Empty input succeeds, with 0 frames and peaks of 0.
 - A grid file has no size limit and no mark at its end. It's read whole, and one that's cut off inside its last number is accepted.
 - Without `--max-rows`, any grid is accepted, even one that needs the whole frame.
-- If an option is given twice, the last one counts.
+- If an option is given twice, the last one counts, and the earlier one isn't checked.
 - A delay is compared with the frame's height once the grid has been read, so a bad grid is reported first.
 - A grid has to be UTF-8, even in its comments. Lines end with LF or CR LF, and a byte-order mark is ignored.
 - A peak includes the row that has just arrived. It counts only source rows, and not the grid, the plan, the output row or the buffers for input and output.

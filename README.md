@@ -19,12 +19,37 @@ The frames go to standard output, and the report to standard error:
 
 | Command or option | What it does |
 |-|-|
-| `warp GRID [FRAMES]` | Warps a file, or standard input. Each row is written as soon as its source rows have arrived. |
+| `warp GRID [FRAMES]` | Warps a file, or standard input. Without `--delay`, each row is written as soon as its source rows have arrived. |
 | `plan GRID` | Prints the peaks from the grid alone. |
-| `plan GRID --schedule` | Prints CSV instead: the source row that each output row waits for, and the rows that each color discards after it. |
+| `plan GRID --schedule` | Prints CSV instead: the source row that each output row waits for, or with `--delay` its tick in frame 0, and the rows that each color discards after it. |
 | `--max-rows N`, `--max-rows R,G,B` | Refuses a grid if any color needs more rows than that. |
+| `--delay D`, `--delay least` | Writes rows at a steady pace, D line periods behind the source. D is from 0 to the frame's height. |
+| `--blanking B` | With `--delay`, the idle line periods between frames, from 0 (the default) to 32768. |
+| `--refresh HZ` | With `--delay`, reports the latency at that many frames a second, from 1 to 1000. |
 
-It exits with 1 if the grid needs too many rows, 2 for a bad command line, grid or frame, 101 if the output or the report couldn't be written, and 141 if standard output's reader went away.
+It exits with 1 if the grid needs too many rows or a longer delay, 2 for a bad command line, grid or frame, 101 if the output or the report couldn't be written, and 141 if standard output's reader went away.
+
+## A steady pace
+
+The peaks above assume that output may stall and then burst. A real panel takes one row in each line period, so it needs more:
+
+    tmp/prewarp plan examples/lens.grid --delay least --blanking 45 --refresh 90
+
+    color  peak rows       bytes
+    red           73       46720
+    green         75       48000
+    blue          77       49280
+    total        225      144000
+    15.63% of a 640x480 frame
+    delay 38 (least 38), blanking 45
+    latency 804 us at 90 Hz
+
+A tick is one line period, and nothing really sleeps. If frames are H rows high, source row r of frame f arrives at tick f(H+B)+r, and output row y is due at tick f(H+B)+y+D. Within a tick, the source row arrives, the held rows are counted, the due row is written, and rows that have had their last use are discarded.
+
+- The least delay is the smallest at which no row is due before a source row that it samples. A smaller one is refused, before `--max-rows` is checked.
+- One frame's last rows may be written while the next arrives, and the rows of both count, so a peak may exceed a frame. `plan` and `--max-rows` go by an endless run. `warp` reports what it held, which may be less after just one frame.
+- When the input ends, the rest of the last whole frame is written. A short frame gives only the rows that were already due.
+- The latency is D × 1,000,000 / (HZ × (H+B)) microseconds, rounded to a whole number. A half goes up.
 
 ## Frames and grids
 
@@ -53,22 +78,25 @@ src/whole_frame.stet defines steps 2 and 3 for a frame that's all in memory. src
 
 ## What's proved
 
-Of the commands, for every grid and every input:
+Of the commands, for every grid, pace and input:
 
 - If `warp` succeeds, its input was a whole number of frames, and its output is exactly what whole-frame processing gives: every row of every frame, once and in order, and nothing else.
-- So an identity grid returns the input, and each frame comes out just as it would alone.
-- Before it waits for a source row, `warp` has written every row that's ready, and flushed standard output. It never waits for more than that one row.
-- Given a grid that's accepted, `warp` fails only if the input can't be opened or read, output or the report is lost, or the input ends inside a frame. In that last case, it has written the frames before, and just the rows of the short one that were ready.
-- After one frame or more, the peaks that `warp` measures and puts in its report are exactly the planned ones, which `plan` puts in its own.
+- So an identity grid returns the input, and each frame comes out just as it would alone, whatever the delay and blanking.
+- Before it waits for a source row, `warp` has written just the rows that are due, and flushed standard output. With `--delay`, those are the rows whose ticks come before that source row's. Without it, they're the ones that are ready. It never waits for more than that one row.
+- Given a grid that's accepted, `warp` fails only if the input can't be opened or read, output or the report is lost, or the input ends inside a frame. In that last case, it has written the frames before, and just the rows of the short one that were due.
+- The peaks that `warp` measures and puts in its report are never above the planned ones, which `plan` puts in its own. They're equal after one frame or more, or with `--delay` after two.
 - `plan` prints its report or its schedule, once, and nothing else.
 - `warp` never succeeds after a write of its frames or its report has failed.
 - No command line, grid or frame can make either one overflow, read a row that isn't held, or panic in any other way.
-- A grid that has been read is refused, with exit code 1 and nothing on standard output, if a color's planned peak is above `--max-rows`. Otherwise it's accepted.
+- Once a grid has been read, a delay is refused, with nothing on standard output, just if it's above the frame's height or below the least. Only the second exits with 1. `--delay least` takes the least.
+- Past that, a grid is refused, with exit code 1 and nothing on standard output, if a color's planned peak is above `--max-rows`. Otherwise it's accepted.
 
 Of the planner and the stream:
 
 - A row is ready as soon as its frame has begun, the rows above it are out, and the source rows that it samples have arrived.
-- Each color holds just the source rows that it's still going to sample, so none between frames. The planned peak is the most that this comes to, and is never exceeded.
+- At the least delay or any longer one, no row is due before a source row that it samples has arrived. At any shorter one, some row is.
+- Each color holds just the source rows that it's still going to sample, so without `--delay`, none between frames. The planned peak is the most that this comes to, and no number of frames exceeds it.
+- The latency is the formula's exact value, rounded to the nearest, with a half going up.
 - Planning finishes, and so does taking in or drawing a row.
 
 Of the grid file:
@@ -85,12 +113,13 @@ Of the grid file:
 
 ## What's only tested
 
-- Reading the options, and the rest of the grid file: splitting it into lines and words, its header, gathering its nodes in order, and the standard library's splitting of a number into sign, digits and exponent.
-- Turning the peaks into the report's text, with its bytes, total and percentage.
+- Reading the options, with their ranges, defaults and need for `--delay`.
+- The rest of the grid file: splitting it into lines and words, its header, gathering its nodes in order, and the standard library's splitting of a number into sign, digits and exponent.
+- Turning the peaks into the report's text, with its bytes, total and percentage, and its lines on delay and latency.
 - The printed count of frames, the schedule's CSV and the error messages.
 - What's written when a read fails, or a file grows or shrinks while it's read.
 - The exit codes other than 0 and 1.
 
-The tests compare pixels, timing, peaks, schedules and limits with a slow model, on generated grids. slow/largest.sh runs the largest frames.
+The tests compare pixels, timing, peaks, schedules and limits with a slow model, on generated grids and paces. slow/largest.sh runs the largest frames.
 
-On one core, a 2160x2160 frame takes about 0.1 s. A 32768x32768 frame of 3 GiB takes about 40 s through a lens like the example's, in 161 MB.
+On one core, a 2160x2160 frame takes about 0.1 s. A 32768x32768 frame of 3 GiB takes about 40 s through a lens like the example's, in 161 MB. At the longest delay, it holds a whole frame, and so takes a little over 3 GiB.
