@@ -1,7 +1,7 @@
 # Notes
 
 ## Open questions about the spec
-None.
+- Should `--pad` do anything for input that ends inside the first row of a later frame? The last whole row that arrived is then the frame before's, and repeating it would break rule 4. So for now there's no row to repeat, and `warp` fails as it does without `--pad`. Dropping those few bytes and succeeding would keep rule 4 too.
 
 ## Rules that must always hold
 1. The streamed picture is, byte for byte, the one that I'd get by warping the whole frame at once.
@@ -12,6 +12,8 @@ None.
 6. Without `--delay`, each row comes out as soon as it can, without waiting for the rest of the frame.
 7. With `--delay`, every row comes out at its tick, never early or late, and no delay below the least that I'm told would do.
 8. At any accepted delay and blanking, each frame comes out exactly as it would alone, without these options.
+9. A padded frame comes out exactly as if its added rows had been in the input, with the same peaks.
+10. `--pad` never changes or holds back a byte that I'd have got on standard output without it.
 
 ## Other rules that a user would notice
 - Color is interleaved, 8 bits each, so an output row waits for its slowest color, and the other two keep their rows meanwhile.
@@ -25,9 +27,11 @@ None.
 - A delay is compared with the frame's height once the grid has been read, so a bad grid is reported first.
 - A grid has to be UTF-8, even in its comments. Lines end with LF or CR LF, and a byte-order mark is ignored.
 - A peak includes the row that has just arrived. It counts only source rows, and not the grid, the plan, the output row or the buffers for input and output.
+- With `--pad`, the input's buffers include a copy of the latest whole row, even one that's never sampled. It isn't counted in the peaks or against `--max-rows`.
 - The report's total adds up the three peaks, as separate buffers would need, even if they come at different times.
 - A source row whose weight is zero isn't needed, so an identity grid takes one row of each color, and not two.
-- Input that ends inside a frame is an error, with no report. The rows that were ready, or with `--delay` were due, have already been written.
-- A read that fails isn't the end of the input, so the rows that weren't yet due stay unwritten, even those of a whole frame.
+- Input that ends inside a frame is an error, with no report, unless `--pad` is given and a whole row of that same frame has arrived. The rows that were ready, or with `--delay` were due, have already been written.
+- The count of padded rows has no commas, like the report's other counts of rows.
+- A read that fails isn't the end of the input, so nothing is padded, and the rows that weren't yet due stay unwritten, even those of a whole frame.
 - A report that can't be written fails `warp`, though all of its frames are out by then. To do without the report, send standard error to /dev/null, and don't close it.
 - The schedule counts rows from 0. A source row that's missing from a color's discards is never stored for that color.
