@@ -13,6 +13,11 @@ pub type Stopped =
   | cut_short(received: Int, frame_bytes: Int)
   | unwritable(io.Error)
 
+pub data Totals {
+  frames: Int,  // including one that was padded
+  added_rows: Int,
+}
+
 // Whether every read so far has agreed with these being all of the input's bytes.
 pub spec fn is_reading(input: io.Reader, contents: [u8]) -> Bool {
   input.end == system.no_limit and io.holds(input.name, contents)
@@ -30,21 +35,21 @@ pub spec fn ready_output(plan: Plan, contents: [u8]) -> [u8] {
     + warped_rows(grid, frame_at(grid, contents, start), 0, plan.rows_due(rows_read))
 }
 
-// Warps the whole input, and returns how many frames it had.
-pub fn warp_frames(edit stream: Stream, edit input: io.Reader) -> Int fails Stopped {
+// Warps the whole input. With pad, a short last frame is completed from its own last whole row.
+pub fn warp_frames(edit stream: Stream, edit input: io.Reader, pad: Bool) -> Totals fails Stopped {
   spec grid = old stream.plan.grid
   proved require stream.is_new(), input.position() == 0
   claim never uses files except [files.read]
   claim identical(stream.plan, old stream.plan)
   claim input.name == old input.name and input.end == old input.end
-  claim if succeeds and result >= stream.plan.frames_to_peak() {
+  claim if succeeds and result.frames >= stream.plan.frames_to_peak() {
     stream.peaks == stream.plan.peaks()
   }
 
   claim every contents: List<u8> {
     if succeeds and is_reading(input, contents) {
-      contents.size == result * frame_bytes(grid)
-        and io.printed() == warped_frames(grid, contents, result)
+      contents.size == result.frames * frame_bytes(grid)
+        and io.printed() == warped_frames(grid, contents, result.frames)
     }
   }
 
@@ -83,6 +88,7 @@ pub fn warp_frames(edit stream: Stream, edit input: io.Reader) -> Int fails Stop
   }
 
   size = stream.row_bytes()
+  var last_row = List<u8>()
   proof due_rows_are_out(stream)
   while wait_for(edit input, size) >= size {
     invariant identical(stream.plan, old stream.plan)
@@ -108,12 +114,17 @@ pub fn warp_frames(edit stream: Stream, edit input: io.Reader) -> Int fails Stop
     }
 
     stream.push(input.buffered()[..size])
+    if pad { last_row = input.buffered()[..size] }
     input.skip(size)
     write_due_rows(edit stream)
     proof due_rows_are_out(stream)
     proof whole_frame.index_splits(stream.rows_in(), size, 0)
     proof whole_frame.output_rows_join(grid, written, stream.rows_out())
   }
+
+  // Until a frame has a whole row of its own, last_row is the previous frame's, and would bleed.
+  can_pad = pad and stream.current.rows_read > 0
+  added_rows = if can_pad { finish_frame(edit stream, last_row) } else { 0 }
 
   spec written = stream.rows_out()
   stream.close()
@@ -143,8 +154,20 @@ pub fn warp_frames(edit stream: Stream, edit input: io.Reader) -> Int fails Stop
     output_ends_with_the_input(stream, contents, input.buffered().size)
   }
 
-  if received > 0 { fail :cut_short(received, stream.frame().height * size) }
-  stream.frames_read
+  if received > 0 and not can_pad { fail :cut_short(received, stream.frame().height * size) }
+  Totals { frames: stream.frames_read, added_rows }
+}
+
+// Takes this row in place of each that the current frame is missing, and returns how many that was.
+fn finish_frame(edit stream: Stream, raw_row: [u8]) -> Int fails Stopped {
+  missing = stream.frame().height - stream.current.rows_read
+  for _ in 0..missing {
+    flush()  // As before a read, so that no row waits, and lost output stops the work.
+    stream.push(raw_row)
+    write_due_rows(edit stream)
+  }
+
+  missing
 }
 
 fn write_due_rows(edit stream: Stream) {

@@ -9,17 +9,18 @@ fn identity_stream() -> Stream {
   Stream(Plan(grid_of(extent(1, 2), extent(1, 2), (_, x, y) => pixel(x, y))))
 }
 
-fn warp_file() -> Int {
+fn warp_file(pad: Bool) -> Int {
   var stream = identity_stream(), input = io.reader("frames")
-  warp_frames(edit stream, edit input)
+  warp_frames(edit stream, edit input, pad).frames
 }
 
 test "a read that fails isn't taken for the end of the input" {
+  pad = each(false, true)
   io.save("frames", "rgbRGB".repeat(2))
-  expect warp_file() == 2
+  expect warp_file(pad) == 2
 
   Disk.read_at_yielding.answer_next(:failed(:other))
-  expect warp_file() fails :unreadable(_)
+  expect warp_file(pad) fails :unreadable(_)
 }
 
 test "a read that fails leaves just the whole rows from before it" {
@@ -29,7 +30,7 @@ test "a read that fails leaves just the whole rows from before it" {
   received = input.fill(each(1, 5000, 20_000))
 
   Disk.read_at_yielding.answer_next(:failed(:other))
-  expect warp_frames(edit stream, edit input) fails :unreadable(_)
+  expect warp_frames(edit stream, edit input, pad: each(false, true)) fails :unreadable(_)
   expect Stdout.out == frames[..received - received % 3]
 }
 
@@ -37,7 +38,7 @@ test "lost output stops the work before the input ends" {
   io.save("frames", "rgbRGB".repeat(20_000))
   Stdout.flush.answer_next(:done)
   Stdout.flush.answer_next(:failed(:full))
-  expect warp_file() fails :unwritable(io.Error { reason: :full, .. })
+  expect warp_file(pad: each(false, true)) fails :unwritable(io.Error { reason: :full, .. })
   expect 0 < Stdout.write.calls.size < 40_000
 }
 
@@ -47,7 +48,7 @@ fn delayed_stream() -> Stream { Stream(identity_stream().plan.at_pace(Pace { del
 test "the input's end brings out the rest of the last whole frame" {
   io.save("frames", "rgbRGBxyzXYZ")
   var stream = delayed_stream(), input = io.reader("frames")
-  expect warp_frames(edit stream, edit input) == 2
+  expect warp_frames(edit stream, edit input, pad: each(false, true)).frames == 2
   expect Stdout.out == "rgbRGBxyzXYZ".bytes
 }
 
@@ -58,7 +59,7 @@ test "a read that fails brings out no row early" {
   received = input.fill(5000)
 
   Disk.read_at_yielding.answer_next(:failed(:other))
-  expect warp_frames(edit stream, edit input) fails :unreadable(_)
+  expect warp_frames(edit stream, edit input, pad: each(false, true)) fails :unreadable(_)
   expect Stdout.out == frames[..received - received % 3 - 6]
 }
 
@@ -68,6 +69,38 @@ test "losing the rows that follow the input's end is noticed" {
   Stdout.flush.answer_next(:done)
   Stdout.flush.answer_next(:done)
   Stdout.flush.answer_next(:failed(:full))
-  expect warp_frames(edit stream, edit input) fails :unwritable(io.Error { reason: :full, .. })
+  expect warp_frames(edit stream, edit input, pad: each(false, true)) fails :unwritable(io.Error {
+    reason: :full,
+    ..,
+  })
+
+  expect Stdout.write.calls.size == 2
+}
+
+// An identity grid of 1 by 2000 pixels, whose frame takes several reads.
+fn tall_stream() -> Stream {
+  Stream(Plan(grid_of(extent(1, 2000), extent(1, 2000), (_, x, y) => pixel(x, y))))
+}
+
+test "nothing is padded after a read that fails in mid-frame" {
+  io.save("frames", "rgb".repeat(2000))
+  var stream = tall_stream(), input = io.reader("frames")
+  rows = input.fill(3) / 3
+
+  Disk.read_at_yielding.answer_next(:failed(:other))
+  expect warp_frames(edit stream, edit input, pad: true) fails :unreadable(_)
+  expect Stdout.out == "rgb".repeat(rows).bytes
+}
+
+test "lost output stops the padding" {
+  io.save("frames", "rgb")
+  var stream = tall_stream(), input = io.reader("frames")
+  for _ in 0..3 { Stdout.flush.answer_next(:done) }
+  Stdout.flush.answer_next(:failed(:full))
+  expect warp_frames(edit stream, edit input, pad: true) fails :unwritable(io.Error {
+    reason: :full,
+    ..,
+  })
+
   expect Stdout.write.calls.size == 2
 }

@@ -35,6 +35,7 @@ data PlanOptions {
 data WarpOptions {
   grid: cli.File,
   frames: cli.FileOrDash?,  // raw 8-bit RGB, from standard input if it's left out
+  pad: Bool,                // complete a short last frame by repeating its last whole row
   max_rows: RowLimit?,      // refuse a grid that needs more rows: N of each color, or R,G,B
   delay: Delay?,            // scan steadily, D line periods behind the source, or the 'least'
   blanking: Ticks?,         // with --delay, leave B idle line periods between frames
@@ -94,7 +95,7 @@ fn run(command: Command) {
   // Nothing goes to standard output unless the plan is within the limit that the user gave.
   claim never uses Stdout except [print_plan, warp]
   claim before print_plan(plan, _) { command is :plan(options) and fits(plan, options.max_rows) }
-  claim before warp(plan, _) { command is :warp(options) and fits(plan, options.max_rows) }
+  claim before warp(plan, _, _) { command is :warp(options) and fits(plan, options.max_rows) }
 
   // The grid that was named is planned as asked, and the command is carried out once if that fits.
   claim read_grid(command.grid()) called and print_plan.calls.size + warp.calls.size <= 1
@@ -123,8 +124,11 @@ fn run(command: Command) {
   match command {
     :plan(options) =>
       print_plan(plan_within(options.grid, command.pacing(), options.max_rows), options.schedule)
-    :warp(options) =>
-      warp(plan_within(options.grid, command.pacing(), options.max_rows), options.frames?.path())
+    :warp(options) => warp(
+      plan_within(options.grid, command.pacing(), options.max_rows),
+      options.frames?.path(),
+      options.pad,
+    )
   }
 }
 
@@ -154,7 +158,7 @@ spec fn Command.max_rows(self) -> RowLimit? {
 spec fn is_carried_out(command: Command, plan: Plan) -> Bool {
   match command {
     :plan(options) => print_plan(plan, options.schedule) called
-    :warp(options) => warp(plan, options.frames?.path()) called
+    :warp(options) => warp(plan, options.frames?.path(), options.pad) called
   }
 }
 
@@ -206,7 +210,7 @@ fn print_plan(plan: Plan, as_schedule: Bool) {
   }
 }
 
-fn warp(take plan: Plan, frames: Path?) {
+fn warp(take plan: Plan, frames: Path?, pad: Bool) {
   spec grid = old plan.grid
   claim never uses files except [files.read]
   claim io.reader_or_stdin(frames) called and io.reader_or_stdin.calls.size <= 1
@@ -239,7 +243,7 @@ fn warp(take plan: Plan, frames: Path?) {
   claim before report.summary(reported, peaks) {
     reported == old plan
       and (peaks == reported.peaks()
-        or any filter.warp_frames returned count { count < reported.frames_to_peak() })
+        or any filter.warp_frames returned totals { totals.frames < reported.frames_to_peak() })
   }
 
   claim after report.summary returned text { print_report(_, text) called }
@@ -247,17 +251,21 @@ fn warp(take plan: Plan, frames: Path?) {
 
   var stream = Stream(plan)
   var input = io.reader_or_stdin(frames) catch e { fail bad_input("{e.unquoted()}") }
-  frame_count = filter.warp_frames(edit stream, edit input) catch e { fail explain(e) }
+  totals = filter.warp_frames(edit stream, edit input, pad) catch e { fail explain(e) }
 
-  print_report(frame_count, report.summary(stream.plan, stream.peaks))
+  print_report(totals, report.summary(stream.plan, stream.peaks))
 }
 
 // The report is part of the output, so it can't go by io.print_error, which ignores a failure.
-fn print_report(frame_count: Int, peaks: Str) {
+fn print_report(totals: filter.Totals, peaks: Str) {
   claim fails == is_report_lost()
-  claim any Stderr.write(bytes) returned _ { bytes.ends_with("{peaks}\n".bytes) }
+  claim any Stderr.write(bytes) returned _ {
+    bytes.ends_with("{peaks}\n".bytes + report.padding(totals.added_rows).bytes)
+  }
 
-  text = "warped {frame_count.with_noun("frame", "frames")}\n" + "{peaks}\n"
+  text = "warped {totals.frames.with_noun("frame", "frames")}\n"
+    + "{peaks}\n"
+    + report.padding(totals.added_rows)
   if Stderr.write(text) is :failed(reason) {
     fail explain(:unwritable(io.Error { path: "standard error", reason }))
   }

@@ -468,3 +468,89 @@ test "a refresh rate adds the latency to both reports" with scenarios {
       == CommandResult { stdout: shifted_frame.utf8_lossy(), stderr: "warped 1 frame\n{expected}" }
   })
 }
+
+const same_grid = "frame 2 4\ncell 2 4\n0 0 0 0 0 0\n2 0 2 0 2 0\n0 4 0 4 0 4\n2 4 2 4 2 4"
+
+const upside_down_grid =
+  "frame 1 4\ncell 1 4\n0 3 0 3 0 3\n1 3 1 3 1 3\n0 -1 0 -1 0 -1\n1 -1 1 -1 1 -1"
+
+test "--pad completes a frame from its last whole row" with scenarios {
+  with_tool(() => {
+    write_file("same", same_grid)
+    peaks = run_command("plan same").stdout
+    expect run_command("warp same " + each("--pad", "--pad --pad"), input: "abcdef")
+      == CommandResult {
+        stdout: "abcdefabcdefabcdefabcdef",
+        stderr: "warped 1 frame\n{peaks}padded 3 rows\n",
+      }
+
+    write_file("capture", "abcdefghijklmnopqrstuvwxABCDEFGHIJKLMNOPQRSTUV")
+    expect run_command("warp same capture --pad") == CommandResult {
+      stdout: "abcdefghijklmnopqrstuvwxABCDEFGHIJKLMNOPQRMNOPQR",
+      stderr: "warped 2 frames\n{peaks}padded 1 row\n",
+    }
+  })
+}
+
+test "added rows are warped and counted like any others" with scenarios {
+  with_tool(() => {
+    expect run_command("warp shift --pad --max-rows 3", input: "abcdefqrstuvZZ") == CommandResult {
+      stdout: "ajsdmvqrstuvqr\u{0}tu\u{0}q9\u{0}t;\u{0}",
+      stderr: "warped 1 frame\n{shift_report}padded 2 rows\n",
+    }
+  })
+}
+
+test "the line on padding comes after the latency" with scenarios {
+  with_tool(() => {
+    write_file("grid", upside_down_grid)
+    outcome = run_command(
+      "warp grid --pad --delay least --blanking 1 --refresh 100",
+      input: "abcdefghijklABCDEF",
+    )
+    expect outcome.exit_code == 0 and outcome.stdout == "jklghidefabcDEFDEFDEFABC"
+    expect outcome.stderr.ends_with("\nlatency 6000 us at 100 Hz\npadded 2 rows\n")
+  })
+}
+
+test "a row that's never sampled can still be repeated" with scenarios {
+  with_tool(() => {
+    write_file("bottom", "frame 1 4\ncell 1 4\n" + "0 3 0 3 0 3\n1 3 1 3 1 3\n".repeat(2))
+    outcome = run_command("warp bottom --pad --max-rows 1", input: "abcdefghijklABCDEFG")
+    expect outcome.exit_code == 0 and outcome.stdout == "jkljkljkljklDEFDEFDEFDEF"
+    expect outcome.stderr.starts_with("warped 2 frames\n")
+  })
+}
+
+test "--pad changes nothing for empty input or whole frames" with scenarios {
+  count = each(0, 1, 2)
+  with_tool(() => {
+    write_file("grid", upside_down_grid)
+    write_file("frames", "abcdefghijkl".repeat(count))
+    outcome = run_command("warp grid frames --pad")
+    expect outcome.exit_code == 0 and outcome.stdout == "jklghidefabc".repeat(count)
+    expect outcome == run_command("warp grid frames")
+  })
+}
+
+test "a frame with no whole row isn't padded, even from the frame before" with scenarios {
+  (before, written) = each((frame[..0], shifted_frame[..0]), (frame[..], shifted_frame[..]))
+  with_tool(() => {
+    expect run_command("warp shift --pad" + each("", " --delay 4"), input: concat([before, "abcd"]))
+      == CommandResult {
+        ..failure(2, "the last frame has only 4 of its 24 bytes"),
+        stdout: written.utf8_lossy(),
+      }
+  })
+}
+
+test "--pad is only for warp, and takes no value" with scenarios {
+  with_tool(() => {
+    outcome = run_command(
+      each("plan shift --pad", "warp shift --pad=3", "warp shift --pad=true"),
+      input: frame,
+    )
+    expect outcome.exit_code == 2 and outcome.stdout == ""
+    expect outcome.stderr.contains("--pad")
+  })
+}

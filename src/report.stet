@@ -16,6 +16,15 @@ pub fn summary(plan: Plan, peaks: [Int; 3]) -> Text {
   text
 }
 
+// Returns the line that ends warp's report, or nothing if no rows were added.
+pub table padding(added_rows: Int) -> Text {
+  0    => ""
+  1    => "padded 1 row\n"
+  else => "padded {added_rows} rows\n"
+}
+
+expect padding(1079) == "padded 1079 rows\n"
+
 fn peak_buffering(frame: Extent, peaks: [Int; 3]) -> Text {
   proved require every rows in peaks { 0 <= rows <= 2 * frame.height }
 
