@@ -184,7 +184,7 @@ test "both commands report the model's peaks" (sample: Sample) with scenarios {
 
 test "a row comes out while its frame is still arriving" with scenarios {
   with_tool(() => {
-    process = start_command("warp shift")
+    process = start_command("warp shift" + each("", " --pad"))
     process.type_bytes(frame[..20])
     expect becomes_true(1s, () => process.stdout_bytes() == shifted_frame[..6])
 
@@ -411,7 +411,7 @@ test "while warp waits for a row, just those due before its tick are out" with s
   expected = shifted_frame + shifted_frame
   ticks = List.filled_by(9, index => index / 4 * (4 + blanking) + index % 4)
   with_tool(() => {
-    process = start_command("warp shift --delay {delay} --blanking {blanking}")
+    process = start_command("warp shift --delay {delay} --blanking {blanking}" + each("", " --pad"))
     for index in 0..8 {
       process.type_bytes(frame[index % 4 * 6..][..6])
       _ = tasks.sleep(1s)
@@ -552,5 +552,46 @@ test "--pad is only for warp, and takes no value" with scenarios {
     )
     expect outcome.exit_code == 2 and outcome.stdout == ""
     expect outcome.stderr.contains("--pad")
+  })
+}
+
+data Outcome { exit_code: Int?, frames: List<u8>, report: Text }
+
+fn warp_bytes(options: Str, input: [u8]) -> Outcome {
+  write_file("frames", input)
+  process = start_command("warp grid frames{options}")
+  Outcome {
+    exit_code: process.wait_for_exit(1m),
+    frames: process.stdout_bytes(),
+    report: process.stderr(),
+  }
+}
+
+test "wherever the input ends, --pad gives what the model's padded input would" (
+  sample: Sample,
+  slack: Slack?,
+  cut: u16,
+) with scenarios {
+  grid = sample.grid()
+  pace = slack.map(it => it.pace(grid))
+  options = pace.map(it => " --delay {it.delay} --blanking {it.blanking}") else ""
+  frames = sample.frames(3).flat_map(each => each)
+  (frame_size, row_size) = (frames.size / 3, 3 * sample.width)
+  input = frames[..Int(cut) % frames.size]
+  start = input.size - input.size % frame_size
+  with_tool(() => {
+    write_file("grid", file_text(grid))
+    plain = warp_bytes(options, input)
+    padded = warp_bytes("{options} --pad", input)
+    expect padded.frames.starts_with(plain.frames)
+
+    if model.padded_frame(grid, input[start..]) is some(last_frame) {
+      whole = warp_bytes(options, input[..start] + last_frame)
+      added = sample.height - (input.size - start) / row_size
+      expect padded.exit_code == 0 and padded.frames == whole.frames
+      expect padded.report == "{whole.report}padded {added.with_noun("row")}\n"
+    } else {
+      expect padded == plain
+    }
   })
 }

@@ -156,3 +156,13 @@ pub fn warp(grid: Grid, frame: [u8]) -> List<u8> {
     u8(nearest(weighted, 65_536))
   })
 }
+
+// Drops a row that arrived in part, and repeats the one before it until the frame is whole. Returns
+// none if the frame has no whole row.
+pub fn padded_frame(grid: Grid, arrived: [u8]) -> List<u8>? {
+  row_size = 3 * grid.frame.width
+  var frame = copy arrived[..arrived.size - arrived.size % row_size]
+  if frame.is_empty() { return none }
+  while frame.size < row_size * grid.frame.height { frame.extend(copy frame.last_items(row_size)) }
+  frame
+}

@@ -59,10 +59,10 @@ expect_exit 1 "$PROGRAM" plan "$lens" --delay 38 --max-rows 72
 expect_text err '73 of red (limit 72), 75 of green (limit 72), 77 of blue (limit 72)'
 
 # Warps a copy of two.rgb, and runs a command once the output has begun. The frames are far larger
-# than a pipe, so most of them are still to be read.
+# than a pipe, so most of them are still to be read. A second argument is an option for warp.
 warp_during() {
   cp two.rgb changing.rgb
-  { "$PROGRAM" warp identity.grid changing.rgb && echo 0 > code || echo $? > code; } \
+  { "$PROGRAM" warp identity.grid changing.rgb ${2-} && echo 0 > code || echo $? > code; } \
     | { dd bs=1 count=1 2> /dev/null; sh -c "$1"; cat; }
   return "$(cat code)"
 }
@@ -71,6 +71,10 @@ warp_during() {
 expect_exit 0 warp_during 'cat two.rgb >> changing.rgb'
 cmp two.rgb out
 expect_exit 2 warp_during "truncate -s $((2160 * 2160 * 3)) changing.rgb"
+cmp changing.rgb out
+
+# That's a read that fails, and not the end of the input, so nothing is padded.
+expect_exit 2 warp_during "truncate -s $((2160 * 3000 * 3)) changing.rgb" --pad
 cmp changing.rgb out
 
 if [ -w /dev/full ]; then
