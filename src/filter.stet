@@ -3,6 +3,8 @@ part proofs/filter
 
 import io
 import system
+import ./grid { Grid }
+import ./padding { is_padded, padded_input, rows_to_add }
 import ./plan { Plan }
 import ./stream { Stream, due_rows_are_out }
 import ./whole_frame { frame_at, frame_bytes, input_row, output_rows, warped_frames, warped_rows }
@@ -48,17 +50,34 @@ pub fn warp_frames(edit stream: Stream, edit input: io.Reader, pad: Bool) -> Tot
 
   claim every contents: List<u8> {
     if succeeds and is_reading(input, contents) {
+      result.added_rows == if pad { rows_to_add(grid, contents) } else { 0 }
+    }
+  }
+
+  claim every contents: List<u8> {
+    if succeeds and is_reading(input, contents) and result.added_rows == 0 {
       contents.size == result.frames * frame_bytes(grid)
         and io.printed() == warped_frames(grid, contents, result.frames)
     }
   }
 
-  // It stops only if a read or a write fails, or the input ends inside a frame.
+  // Added rows come out just as if they had been in the input.
+  claim every contents: List<u8> {
+    every padded: List<u8> {
+      if succeeds and is_reading(input, contents) and pad and is_padded(grid, contents, padded) {
+        padded.size == result.frames * frame_bytes(grid)
+          and io.printed() == warped_frames(grid, padded, result.frames)
+      }
+    }
+  }
+
+  // It stops only if a read or a write fails, or the input ends inside a frame that it can't pad.
   claim (fails :unreadable(_)) == (io.Reader.fill failed _)
   claim (fails :unwritable(_)) == (Stdout.flush returned :failed(_))
   claim every contents: List<u8> {
     if (fails :cut_short(_, _)) and is_reading(input, contents) {
       contents.size % frame_bytes(grid) != 0
+        and not (pad and rows_to_add(grid, contents) > 0)
         and io.printed() == ready_output(old stream.plan, contents)
     }
   }
@@ -89,6 +108,7 @@ pub fn warp_frames(edit stream: Stream, edit input: io.Reader, pad: Bool) -> Tot
 
   size = stream.row_bytes()
   var last_row = List<u8>()
+  spec var taken: [List<u8>] = []
   proof due_rows_are_out(stream)
   while wait_for(edit input, size) >= size {
     invariant identical(stream.plan, old stream.plan)
@@ -100,10 +120,21 @@ pub fn warp_frames(edit stream: Stream, edit input: io.Reader, pad: Bool) -> Tot
       and stream.rows_out() == stream.plan.rows_due_in_run(input.position() / size)
     invariant every contents: List<u8> {
       if is_reading(input, contents) {
-        input.position() <= contents.size
-          and stream.may_be_reading(contents)
-          and io.printed() == output_rows(grid, contents, 0, stream.rows_out())
+        input.position() <= contents.size and has_rows(grid, contents, taken)
       }
+    }
+
+    // The output is right for any input that starts with these rows, and so for a padded one.
+    invariant taken.size == stream.rows_in()
+    invariant every source: List<u8> {
+      if has_rows(grid, source, taken) {
+        stream.may_be_reading(source)
+          and io.printed() == output_rows(grid, source, 0, stream.rows_out())
+      }
+    }
+
+    invariant if pad and taken.size > 0 {
+      last_row.size == size and last_row == taken[taken.size - 1]
     }
 
     spec written = stream.rows_out()
@@ -114,60 +145,149 @@ pub fn warp_frames(edit stream: Stream, edit input: io.Reader, pad: Bool) -> Tot
     }
 
     stream.push(input.buffered()[..size])
+    spec taken = taken + [input.buffered()[..size]]
     if pad { last_row = input.buffered()[..size] }
     input.skip(size)
     write_due_rows(edit stream)
     proof due_rows_are_out(stream)
     proof whole_frame.index_splits(stream.rows_in(), size, 0)
-    proof whole_frame.output_rows_join(grid, written, stream.rows_out())
+    proof whole_frame.output_rows_join(grid, 0, written, stream.rows_out())
+  }
+
+  spec ended = stream
+  spec rest = input.buffered().size
+  prove every contents: List<u8> {
+    if is_reading(input, contents) {
+      contents.size == taken.size * size + rest and has_rows(grid, contents, taken)
+    }
   }
 
   // Until a frame has a whole row of its own, last_row is the previous frame's, and would bleed.
   can_pad = pad and stream.current.rows_read > 0
-  added_rows = if can_pad { finish_frame(edit stream, last_row) } else { 0 }
+  added_rows = if can_pad { stream.frame().height - stream.current.rows_read } else { 0 }
+  repeat_row(edit stream, last_row, added_rows)
+  proof whole_frame.output_rows_join(grid, 0, ended.rows_out(), stream.rows_out())
+  prove every source: List<u8> {
+    if has_rows(grid, source, taken)
+        and repeats_row(grid, source, last_row, taken.size, stream.rows_in()) {
+      stream.may_be_reading(source)
+        and io.printed() == output_rows(grid, source, 0, stream.rows_out())
+    }
+  }
 
   spec written = stream.rows_out()
   stream.close()
   write_due_rows(edit stream)
-  proof due_rows_are_out(stream)
-  proof whole_frame.output_rows_join(grid, written, stream.rows_out())
-  prove every contents: List<u8> {
-    if is_reading(input, contents) {
-      contents.size == stream.rows_in() * size + input.buffered().size
-        and io.printed() == output_rows(grid, contents, 0, stream.rows_out())
+  proof whole_frame.output_rows_join(grid, 0, written, stream.rows_out())
+  prove every source: List<u8> {
+    if has_rows(grid, source, taken)
+        and repeats_row(grid, source, last_row, taken.size, stream.rows_in()) {
+      io.printed() == output_rows(grid, source, 0, stream.rows_out())
     }
   }
 
   flush()
 
-  received = stream.current.rows_read * size + input.buffered().size
   prove every contents: List<u8> {
     if is_reading(input, contents) {
+      added_rows == if pad { rows_to_add(grid, contents) } else { 0 }
+    }
+  } by {
+    missing_rows_are_counted(ended, contents, rest)
+  }
+
+  received = stream.current.rows_read * size + input.buffered().size
+  prove every contents: List<u8> {
+    if is_reading(input, contents) and not can_pad {
+      contents.size == stream.rows_in() * size + rest
+        and io.printed() == output_rows(grid, contents, 0, stream.rows_out())
+    }
+  }
+
+  prove every contents: List<u8> {
+    if is_reading(input, contents) and not can_pad {
       if received > 0 {
         contents.size % frame_bytes(grid) != 0
           and io.printed() == ready_output(old stream.plan, contents)
       } else {
-        io.printed() == warped_frames(grid, contents, stream.frames_read)
+        contents.size == stream.frames_read * frame_bytes(grid)
+          and io.printed() == warped_frames(grid, contents, stream.frames_read)
       }
     }
   } by {
-    output_ends_with_the_input(stream, contents, input.buffered().size)
+    output_ends_with_the_input(stream, contents, rest)
+  }
+
+  prove every contents: List<u8> {
+    every padded: List<u8> {
+      if is_reading(input, contents) and can_pad and padded == padded_input(grid, contents) {
+        padded.size == stream.frames_read * frame_bytes(grid)
+          and io.printed() == warped_frames(grid, padded, stream.frames_read)
+      }
+    }
+  } by {
+    padding_repeats_the_last_row(grid, contents, taken, rest)
+    output_ends_with_the_padding(stream, padded, ended.frames_read + 1)
   }
 
   if received > 0 and not can_pad { fail :cut_short(received, stream.frame().height * size) }
   Totals { frames: stream.frames_read, added_rows }
 }
 
-// Takes this row in place of each that the current frame is missing, and returns how many that was.
-fn finish_frame(edit stream: Stream, raw_row: [u8]) -> Int fails Stopped {
-  missing = stream.frame().height - stream.current.rows_read
-  for _ in 0..missing {
-    flush()  // As before a read, so that no row waits, and lost output stops the work.
-    stream.push(raw_row)
-    write_due_rows(edit stream)
+// Gives the stream some more copies of a row, within its current frame.
+fn repeat_row(edit stream: Stream, row: [u8], copies: Size) fails Stopped {
+  spec start = old stream
+  spec height = old stream.frame().height
+  proved require stream.is_waiting(), not stream.is_closed
+  proved require if copies > 0 {
+    row.size == stream.row_bytes()
+      and 0 < stream.current.rows_read <= stream.frame().height - copies
   }
 
-  missing
+  claim identical(stream.plan, start.plan)
+  claim if succeeds { has_repeated(row, copies, start, stream) }
+
+  for added in 0..copies {
+    invariant has_repeated(row, added, start, stream)
+
+    spec written = stream.rows_out()
+    proof whole_frame.index_splits(start.frames_read, height, start.current.rows_read + added)
+    proof whole_frame.index_splits(stream.frames_read, height, stream.current.rows_read)
+    flush()  // As before a read, so that no row waits, and lost output stops the work.
+    stream.push(row)
+    write_due_rows(edit stream)
+    proof whole_frame.output_rows_join(
+      start.plan.grid,
+      start.rows_out(),
+      written,
+      stream.rows_out(),
+    )
+  }
+}
+
+// The stream has taken just these copies of a row, and what it gave out is all that was printed.
+spec fn has_repeated(row: [u8], copies: Int, before: Stream, now: Stream) -> Bool {
+  grid = before.plan.grid
+  identical(now.plan, before.plan)
+    and now.is_waiting()
+    and not now.is_closed
+    and now.rows_in() == before.rows_in() + copies
+    and now.rows_out() >= before.rows_out()
+    and every source: List<u8> {
+      if before.may_be_reading(source)
+          and repeats_row(grid, source, row, before.rows_in(), now.rows_in()) {
+        now.may_be_reading(source)
+          and io.printed() == output_rows(grid, source, before.rows_out(), now.rows_out())
+      }
+    }
+}
+
+spec fn has_rows(grid: Grid, source: [u8], rows: [List<u8>]) -> Bool {
+  every index, row in rows { input_row(grid, source, index) == row }
+}
+
+spec fn repeats_row(grid: Grid, source: [u8], row: [u8], first: Int, end: Int) -> Bool {
+  every index in first..end { input_row(grid, source, index) == row }
 }
 
 fn write_due_rows(edit stream: Stream) {

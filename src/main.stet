@@ -9,6 +9,7 @@ import ./grid { Grid }
 import ./grid_file
 import ./pace { Hertz, Ticks }
 import ./pacing { BadDelay, Delay, Pacing, plan_for }
+import ./padding { is_padded, rows_to_add }
 import ./picture { Color }
 import ./plan { Plan }
 import ./report
@@ -218,19 +219,35 @@ fn warp(take plan: Plan, frames: Path?, pad: Bool) {
 
   // The output is every row of every frame, warped, once and in order, and nothing else.
   claim every contents: List<u8> {
-    if (succeeds or is_report_lost()) and is_input(contents) {
+    if (succeeds or is_report_lost())
+        and is_input(contents)
+        and not (pad and rows_to_add(grid, contents) > 0) {
       contents.size % frame_bytes(grid) == 0
         and io.printed() == warped_frames(grid, contents, contents.size / frame_bytes(grid))
     }
   }
 
-  // Whole frames are never refused, and a short one only costs the rows that weren't due.
+  // If rows are added, it's the same as if they had been in the input.
+  claim every contents: List<u8> {
+    every padded: List<u8> {
+      if (succeeds or is_report_lost())
+          and is_input(contents)
+          and pad
+          and is_padded(grid, contents, padded) {
+        padded.size % frame_bytes(grid) == 0
+          and io.printed() == warped_frames(grid, padded, padded.size / frame_bytes(grid))
+      }
+    }
+  }
+
+  // Only a short frame that isn't padded is refused, and it just costs the rows that weren't due.
   claim if succeeds { not has_io_failed() }
   claim every contents: List<u8> {
     succeeds
       or has_io_failed()
       or not is_input(contents)
       or (contents.size % frame_bytes(grid) != 0
+        and not (pad and rows_to_add(grid, contents) > 0)
         and io.printed() == filter.ready_output(old plan, contents))
   }
 
@@ -246,6 +263,7 @@ fn warp(take plan: Plan, frames: Path?, pad: Bool) {
         or any filter.warp_frames returned totals { totals.frames < reported.frames_to_peak() })
   }
 
+  claim before print_report(totals, _) { filter.warp_frames returned totals }
   claim after report.summary returned text { print_report(_, text) called }
   claim report.summary.calls.size == Int(succeeds or is_report_lost())
 

@@ -41,11 +41,11 @@ pub proof fn rows_belong_to_a_frame(grid: Grid, input: [u8], index: Int, y: Int)
   claim output_row(grid, input, index * grid.frame.height + y) == warped_row(grid, frame, y)
 }
 
-pub proof fn output_rows_join(grid: Grid, middle: Int, end: Int) {
-  require 0 <= middle <= end
+pub proof fn output_rows_join(grid: Grid, first: Int, middle: Int, end: Int) {
+  require first <= middle <= end
   claim every input: List<u8> {
-    output_rows(grid, input, 0, end)
-      == output_rows(grid, input, 0, middle) + output_rows(grid, input, middle, end)
+    output_rows(grid, input, first, end)
+      == output_rows(grid, input, first, middle) + output_rows(grid, input, middle, end)
   }
 }
 
