@@ -5,8 +5,9 @@ import io
 import system
 import ./grid { Grid }
 import ./padding { is_padded, padded_input, rows_to_add }
+import ./picture { Color }
 import ./plan { Plan }
-import ./stream { Stream, due_rows_are_out }
+import ./stream { Stream, due_rows_are_out, peaks_go_by_the_frames }
 import ./whole_frame { frame_at, frame_bytes, input_row, output_rows, warped_frames, warped_rows }
 
 // Why the output stops short of the input's end.
@@ -46,6 +47,13 @@ pub fn warp_frames(edit stream: Stream, edit input: io.Reader, pad: Bool) -> Tot
   claim input.name == old input.name and input.end == old input.end
   claim if succeeds and result.frames >= stream.plan.frames_to_peak() {
     stream.peaks == stream.plan.peaks()
+  }
+
+  // The peaks go by the count of frames alone, so added rows count just as if they had been read.
+  claim every color: Color {
+    if succeeds {
+      stream.peaks[Int(color)] == stream.plan.peak_after(color, result.frames)
+    }
   }
 
   claim every contents: List<u8> {
@@ -205,13 +213,13 @@ pub fn warp_frames(edit stream: Stream, edit input: io.Reader, pad: Bool) -> Tot
   }
 
   prove every contents: List<u8> {
-    if is_reading(input, contents) and not can_pad {
+    if contents.size == stream.rows_in() * size + rest {
+      output = output_rows(grid, contents, 0, stream.rows_out())
       if received > 0 {
-        contents.size % frame_bytes(grid) != 0
-          and io.printed() == ready_output(old stream.plan, contents)
+        contents.size % frame_bytes(grid) != 0 and output == ready_output(old stream.plan, contents)
       } else {
         contents.size == stream.frames_read * frame_bytes(grid)
-          and io.printed() == warped_frames(grid, contents, stream.frames_read)
+          and output == warped_frames(grid, contents, stream.frames_read)
       }
     }
   } by {
@@ -230,6 +238,12 @@ pub fn warp_frames(edit stream: Stream, edit input: io.Reader, pad: Bool) -> Tot
     output_ends_with_the_padding(stream, padded, ended.frames_read + 1)
   }
 
+  prove if can_pad { stream.current.rows_read == 0 } by {
+    whole_frame.index_splits(ended.frames_read + 1, grid.frame.height, 0)
+    whole_frame.index_splits(stream.frames_read, grid.frame.height, stream.current.rows_read)
+  }
+
+  proof peaks_go_by_the_frames(stream)
   if received > 0 and not can_pad { fail :cut_short(received, stream.frame().height * size) }
   Totals { frames: stream.frames_read, added_rows }
 }

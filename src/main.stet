@@ -263,6 +263,15 @@ fn warp(take plan: Plan, frames: Path?, pad: Bool) {
         or any filter.warp_frames returned totals { totals.frames < reported.frames_to_peak() })
   }
 
+  // They're the same for the same number of frames, whether or not the last was padded.
+  claim before report.summary(reported, peaks) {
+    any filter.warp_frames returned totals {
+      every color: Color {
+        peaks[Int(color)] == reported.peak_after(color, totals.frames)
+      }
+    }
+  }
+
   claim before print_report(totals, _) { filter.warp_frames returned totals }
   claim after report.summary returned text { print_report(_, text) called }
   claim report.summary.calls.size == Int(succeeds or is_report_lost())

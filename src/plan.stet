@@ -189,6 +189,20 @@ pub spec fn Plan.frames_to_peak(self) -> Int {
   if @pace is none { 1 } else { 2 }
 }
 
+// The peak of a run of whole frames. It doesn't depend on what's in them, or where they came from.
+pub spec fn Plan.peak_after(self, color: Color, frames: Int) -> Int {
+  opaque
+
+  if frames >= @frames_to_peak() { return @peak_rows(color) }
+  if frames == 0 { 0 } else { peak_before(@last_ticks(color), @grid.frame.height) }
+}
+
+// The most rows that a frame by itself holds at any tick before this one.
+pub spec fn peak_before(last_tick: [Int], tick: Int) -> Int {
+  if tick <= 0 { return 0 }
+  max(peak_before(last_tick, tick - 1), rows_in_frame(last_tick, tick - 1))
+}
+
 // How many of a frame's output rows are due before a tick.
 pub spec fn Plan.rows_due(self, tick: Int) -> Int {
   opaque

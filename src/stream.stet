@@ -6,7 +6,8 @@ part proofs/stream
 import ./frame_warp { FrameWarp }
 import ./picture { Color, Extent, bytes_per_pixel }
 import ./plan {
-  Plan, due_rows_come_first, due_rows_only_grow, frames_go_out_in_turn, rows_in_frame, rows_in_run,
+  Plan, due_rows_come_first, due_rows_only_grow, frames_go_out_in_turn, peak_before, rows_in_frame,
+  rows_in_run,
 }
 import ./whole_frame { input_frame, input_row, output_row }
 
@@ -37,6 +38,15 @@ pub type Stream {
   claim every color: Color { 0 <= @peaks[Int(color)] <= @plan.peak_rows(color) }
   claim every color: Color {
     has_counted(@peaks[Int(color)], @plan, color, @frames_read, @current.rows_read)
+  }
+
+  // Until a second frame begins, the peaks are those of one frame by itself.
+  claim every color: Color {
+    if @frames_read == 0 {
+      @peaks[Int(color)] == peak_before(@plan.last_ticks(color), @current.rows_read)
+    } else if @frames_read == 1 and @current.rows_read == 0 {
+      @peaks[Int(color)] == peak_before(@plan.last_ticks(color), @frame().height)
+    }
   }
 
 // The peak has counted the rows that were wanted at each tick so far of the frame that reaches it.

@@ -40,6 +40,7 @@ proof fn held_rows_are_planned(before: Stream, current: FrameWarp, color: Color)
 
   spec held = before.previous.held(color) + current.held(color)
   claim 0 <= held <= plan.peak_rows(color)
+  claim if before.frames_read == 0 { held == rows_in_frame(plan.last_ticks(color), tick) }
   claim if before.frames_read + 1 >= plan.frames_to_peak() {
     held == rows_in_run(plan.last_ticks(color), plan.period(), tick)
   }
@@ -56,4 +57,12 @@ proof fn held_rows_are_planned(before: Stream, current: FrameWarp, color: Color)
   }
 
   prove rows_in_run(plan.last_ticks(color), plan.period(), tick) <= plan.peak_rows(color)
+}
+
+pub proof fn peaks_go_by_the_frames(stream: Stream) {
+  claim every color: Color {
+    if stream.current.rows_read == 0 {
+      stream.peaks[Int(color)] == stream.plan.peak_after(color, stream.frames_read)
+    }
+  }
 }
