@@ -47,7 +47,6 @@ pub proof fn padding_changes_no_byte(plan: Plan, input: [u8]) {
   grid = plan.grid
   count = whole_rows(grid, input) / grid.frame.height
   rows = whole_rows(grid, input) % grid.frame.height
-  input_splits(grid, input, count, rows)
   padded_rows(grid, input)
   ready_rows_are_final(plan, input, padded, count, rows)
 }
@@ -72,8 +71,4 @@ pub proof fn padding_never_bleeds(grid: Grid, input: [u8], index: Int) {
 pub proof fn whole_frames_need_no_padding(grid: Grid, input: [u8]) {
   require input.size % frame_bytes(grid) == 0
   claim rows_to_add(grid, input) == 0
-
-  count = input.size / frame_bytes(grid)
-  index_splits(count * grid.frame.height, 3 * grid.frame.width, 0)
-  index_splits(count, grid.frame.height, 0)
 }

@@ -36,7 +36,6 @@ proof fn missing_rows_are_counted(ended: Stream, contents: [u8], rest: Int) {
 
   claim rows_to_add(grid, contents) == if rows == 0 { 0 } else { grid.frame.height - rows }
 
-  whole_frame.index_splits(ended.rows_in(), size, rest)
   padding.input_splits(grid, contents, ended.frames_read, rows)
 }
 
@@ -51,7 +50,6 @@ proof fn padding_repeats_the_last_row(grid: Grid, contents: [u8], taken: [List<u
   claim padded.size == end * size and has_rows(grid, padded, taken)
   claim repeats_row(grid, padded, taken[taken.size - 1], taken.size, end)
 
-  whole_frame.index_splits(taken.size, size, rest)
   padding.padded_rows(grid, contents)
 }
 
@@ -66,7 +64,5 @@ proof fn output_ends_with_the_padding(stream: Stream, padded: [u8], count: Int) 
   claim output_rows(grid, padded, 0, stream.rows_out())
     == warped_frames(grid, padded, stream.frames_read)
 
-  whole_frame.index_splits(count, grid.frame.height, 0)
-  whole_frame.index_splits(stream.frames_read, grid.frame.height, stream.current.rows_read)
   output_ends_with_the_input(stream, padded, 0)
 }

@@ -7,11 +7,6 @@ pub proof fn input_splits(grid: Grid, input: [u8], count: Int, rows: Int) {
   claim input.size / frame_bytes(grid) == count
   claim (input.size - count * frame_bytes(grid)) / (3 * grid.frame.width) == rows
   claim rows_to_add(grid, input) == if rows == 0 { 0 } else { grid.frame.height - rows }
-
-  size = 3 * grid.frame.width
-  index_splits(count, grid.frame.height, rows)
-  index_splits(rows, size, input.size % size)
-  index_splits(count, frame_bytes(grid), rows * size + input.size % size)
 }
 
 pub proof fn padded_rows(grid: Grid, input: [u8]) {
@@ -23,7 +18,6 @@ pub proof fn padded_rows(grid: Grid, input: [u8]) {
   }
 
   end = rows + rows_to_add(grid, input)
-  prove padded == joined_rows(grid, input, rows - 1, end)
   joined_size(grid, input, rows - 1, end)
   prove every index in 0..end {
     input_row(grid, padded, index) == input_row(grid, input, min(index, rows - 1))
@@ -50,7 +44,6 @@ proof fn joined_row(grid: Grid, input: [u8], last: Int, end: Int, index: Int) {
 
   before = joined_rows(grid, input, last, end - 1)
   row = input_row(grid, input, min(end - 1, last))
-  prove joined_rows(grid, input, last, end) == before + row
   joined_size(grid, input, last, end - 1)
   appended_row(grid, before, row, end - 1, index)
   if index < end - 1 { joined_row(grid, input, last, end - 1, index) }
@@ -77,8 +70,6 @@ proof fn padded_row_is_its_own(grid: Grid, input: [u8], index: Int, y: Int) {
   size = 3 * grid.frame.width
   rows = whole_rows(grid, alone)
   index_splits(index * grid.frame.height + rows, size, alone.size % size)
-  input_splits(grid, input, index, rows)
-  input_splits(grid, alone, 0, rows)
   padded_rows(grid, input)
   padded_rows(grid, alone)
   row_is_its_own(grid, input, index, min(y, rows - 1))
@@ -122,10 +113,6 @@ proof fn ready_rows_are_final(plan: Plan, input: [u8], longer: [u8], count: Int,
   due = plan.rows_due(rows)
   frames_share_rows(grid, input, longer, count, rows)
   due_rows_warp_alike(plan, short, whole, rows, due)
-  prove ready_output(plan, input)
-    == warped_frames(grid, longer, count) + warped_rows(grid, whole, 0, due)
-  prove warped_frames(grid, longer, count + 1)
-    == warped_frames(grid, longer, count) + warped_rows(grid, whole, 0, grid.frame.height)
   warped_rows_join(grid, whole, due, grid.frame.height)
 }
 
@@ -144,8 +131,9 @@ proof fn frames_share_rows(grid: Grid, first: [u8], second: [u8], index: Int, ro
   claim every y in 0..rows {
     frame_at(grid, first, start)[y] == frame_at(grid, second, start)[y]
   } by {
+    // In both inputs, the frame's row y is one of those that they share.
     row_of_frame(grid, first, index, y)
-    row_of_frame(grid, second, index, y)
+    row_of_frame(grid, second, index, y)  // Likewise.
   }
 }
 
@@ -156,8 +144,6 @@ proof fn shared_frames_warp_alike(grid: Grid, first: [u8], second: [u8], count: 
   if count > 0 {
     shared_frames_warp_alike(grid, first, second, count - 1)
     frames_share_rows(grid, first, second, count - 1, grid.frame.height)
-    start = (count - 1) * frame_bytes(grid)
-    prove frame_at(grid, first, start) == frame_at(grid, second, start)
   }
 }
 
@@ -175,7 +161,6 @@ proof fn due_rows_warp_alike(
   if end > 0 {
     due_rows_warp_alike(plan, first, second, rows, end - 1)
     due_rows_come_first(plan, rows)
-    prove plan.ready_after[end - 1] <= plan.due[end - 1] < rows
     row_warps_alike(plan.grid, first, second, plan.ready_after[end - 1], end - 1)
   }
 }
