@@ -20,6 +20,7 @@ The frames go to standard output, and the report to standard error:
 | Command or option | What it does |
 |-|-|
 | `warp GRID [FRAMES]` | Warps a file, or standard input. Without `--delay`, each row is written as soon as its source rows have arrived. |
+| `warp GRID [FRAMES] --pad` | Completes a last frame that's cut short, by repeating its last whole row. |
 | `plan GRID` | Prints the peaks from the grid alone. |
 | `plan GRID --schedule` | Prints CSV instead: the source row that each output row waits for, or with `--delay` its tick in frame 0, and the rows that each color discards after it. |
 | `--max-rows N`, `--max-rows R,G,B` | Refuses a grid if any color needs more rows than that. |
@@ -48,8 +49,14 @@ A tick is one line period, and nothing really sleeps. If frames are H rows high,
 
 - The least delay is the smallest at which no row is due before a source row that it samples. A smaller one is refused, before `--max-rows` is checked.
 - One frame's last rows may be written while the next arrives, and the rows of both count, so a peak may exceed a frame. `plan` and `--max-rows` go by an endless run. `warp` reports what it held, which may be less after just one frame.
-- When the input ends, the rest of the last whole frame is written. A short frame gives only the rows that were already due.
+- When the input ends, the rest of the last whole frame is written. A short frame that isn't padded gives only the rows that were already due.
 - The latency is D × 1,000,000 / (HZ × (H+B)) microseconds, rounded to a whole number. A half goes up.
+
+## A capture that stops in mid-frame
+
+Input that ends inside a frame is an error, unless `warp` has `--pad`. It then ignores any row that arrived only in part, and repeats the last whole row once for each that's missing. The added rows are warped, held and counted like any others, at their usual ticks. The frame counts in the report, which ends with a line such as `padded 3 rows`.
+
+The row has to be the short frame's own, since one frame's pixels never show up in the next. So input that ends inside any frame's first row still fails, just as it does without `--pad`. Nothing is padded after a read that fails.
 
 ## Frames and grids
 
@@ -80,10 +87,12 @@ src/whole_frame.stet defines steps 2 and 3 for a frame that's all in memory. src
 
 Of the commands, for every grid, pace and input:
 
-- If `warp` succeeds, its input was a whole number of frames, and its output is exactly what whole-frame processing gives: every row of every frame, once and in order, and nothing else.
+- If `warp` succeeds without adding rows, its input was a whole number of frames, and its output is exactly what whole-frame processing gives: every row of every frame, once and in order, and nothing else.
 - So an identity grid returns the input, and each frame comes out just as it would alone, whatever the delay and blanking.
+- A run that succeeds has added rows just if it had `--pad` and its input ended in a short frame that has a whole row. Its output is then exactly what it would be had those rows been in the input, and so are its peaks.
+- That output begins with every byte that the same input gives without `--pad`, and the added rows take nothing from an earlier frame.
 - Before it waits for a source row, `warp` has written just the rows that are due, and flushed standard output. With `--delay`, those are the rows whose ticks come before that source row's. Without it, they're the ones that are ready. It never waits for more than that one row.
-- Given a grid that's accepted, `warp` fails only if the input can't be opened or read, output or the report is lost, or the input ends inside a frame. In that last case, it has written the frames before, and just the rows of the short one that were due.
+- Given a grid that's accepted, `warp` fails only if the input can't be opened or read, output or the report is lost, or the input ends inside a frame, either without `--pad` or in its first row. In that last case, it has written the frames before, and just the rows of the short one that were due.
 - The peaks that `warp` measures and puts in its report are never above the planned ones, which `plan` puts in its own. They're equal after one frame or more, or with `--delay` after two.
 - `plan` prints its report or its schedule, once, and nothing else.
 - `warp` never succeeds after a write of its frames or its report has failed.
@@ -108,6 +117,7 @@ Of the grid file:
 ### Where the proofs stop
 
 - They go from the bytes that the standard library's reader gives to those that are handed to standard output, and assume that the input doesn't change while it's read.
+- They cover inputs that would fit in a list, with any added rows, which is at least 256 TiB.
 - They don't say how much has been written when a read or a write fails.
 - They don't say that a whole command finishes, since its input may never end, or that it has enough memory.
 
@@ -116,10 +126,10 @@ Of the grid file:
 - Reading the options, with their ranges, defaults and need for `--delay`.
 - The rest of the grid file: splitting it into lines and words, its header, gathering its nodes in order, and the standard library's splitting of a number into sign, digits and exponent.
 - Turning the peaks into the report's text, with its bytes, total and percentage, and its lines on delay and latency.
-- The printed count of frames, the schedule's CSV and the error messages.
-- What's written when a read fails, or a file grows or shrinks while it's read.
+- The printed counts of frames and padded rows, the schedule's CSV and the error messages.
+- What's written when a read fails, or a file grows or shrinks while it's read, and that lost output stops the padding.
 - The exit codes other than 0 and 1.
 
-The tests compare pixels, timing, peaks, schedules and limits with a slow model, on generated grids and paces. slow/largest.sh runs the largest frames.
+The tests compare pixels, timing, peaks, schedules, limits and padding with a slow model, on generated grids and paces. slow/largest.sh runs the largest frames.
 
 On one core, a 2160x2160 frame takes about 0.1 s. A 32768x32768 frame of 3 GiB takes about 40 s through a lens like the example's, in 161 MB. At the longest delay, it holds a whole frame, and so takes a little over 3 GiB.
