@@ -85,28 +85,40 @@ src/whole_frame.stet defines steps 2 and 3 for a frame that's all in memory. src
 
 ## What's proved
 
-Of the commands, for every grid, pace and input:
+These hold for every grid, pace and input, within the limits under "Where the proofs stop".
+
+Of the picture:
 
 - If `warp` succeeds without adding rows, its input was a whole number of frames, and its output is exactly what whole-frame processing gives: every row of every frame, once and in order, and nothing else.
 - So an identity grid returns the input, and each frame comes out just as it would alone, whatever the delay and blanking.
-- A run that succeeds has added rows just if it had `--pad` and its input ended in a short frame that has a whole row. Its output is then exactly what it would be had those rows been in the input, and so are its peaks.
-- That output begins with every byte that the same input gives without `--pad`, and the added rows take nothing from an earlier frame.
-- Before it waits for a source row, `warp` has written just the rows that are due, and flushed standard output. With `--delay`, those are the rows whose ticks come before that source row's. Without it, they're the ones that are ready. It never waits for more than that one row.
-- Given a grid that's accepted, `warp` fails only if the input can't be opened or read, output or the report is lost, or the input ends inside a frame, either without `--pad` or in its first row. In that last case, it has written the frames before, and just the rows of the short one that were due.
-- The peaks that `warp` measures and puts in its report are never above the planned ones, which `plan` puts in its own. They're equal after one frame or more, or with `--delay` after two.
+
+Of padding, in a run that succeeds:
+
+- `--pad` completes a short last frame that has at least one whole row. Rows are never added otherwise.
+- The output and the peaks are exactly what they would be had the added rows been in the input.
+- The output begins with every byte that the same input gives without `--pad`.
+- The added rows take nothing from an earlier frame.
+
+Of timing:
+
+- Before `warp` waits for a source row, it has written and flushed all the rows that are due, and no others. It never waits for more than that one row.
+- Without `--delay`, a row is due as soon as the rows above it are out, and both its frame's first source row and those that it samples have arrived. With `--delay`, it's due at its tick.
+- At the least delay or any longer one, no row is due before a source row that it samples has arrived. At any shorter one, some row is. `--delay least` takes the least.
+- The latency's formula is worked out exactly, and rounded to the nearest, with a half going up.
+
+Of the rows that are held:
+
+- Each color holds just the source rows that it's still going to sample, so without `--delay`, none between frames. The planned peak is the most that this comes to, over any number of frames.
+- `plan` reports the planned peaks, and `warp` reports those that it measured. The measured ones are never higher. They're equal after one frame or more, or with `--delay` after two.
 - `plan` prints its report or its schedule, once, and nothing else.
+
+Of refusals and failures:
+
+- Once a grid has been read, a delay is refused if it's above the frame's height or below the least. Only the second exits with 1.
+- Next, the grid is refused, with exit code 1, if a color's planned peak is above `--max-rows`. Otherwise it's accepted. Neither refusal writes anything to standard output.
+- Given a grid that's accepted, `warp` fails only if the input can't be opened or read, output or the report is lost, or the input ends inside a frame that isn't padded. In that last case, it has written the frames before, and just the rows of the short one that were due.
 - `warp` never succeeds after a write of its frames or its report has failed.
-- No command line, grid or frame can make either one overflow, read a row that isn't held, or panic in any other way.
-- Once a grid has been read, a delay is refused, with nothing on standard output, just if it's above the frame's height or below the least. Only the second exits with 1. `--delay least` takes the least.
-- Past that, a grid is refused, with exit code 1 and nothing on standard output, if a color's planned peak is above `--max-rows`. Otherwise it's accepted.
-
-Of the planner and the stream:
-
-- A row is ready as soon as its frame has begun, the rows above it are out, and the source rows that it samples have arrived.
-- At the least delay or any longer one, no row is due before a source row that it samples has arrived. At any shorter one, some row is.
-- Each color holds just the source rows that it's still going to sample, so without `--delay`, none between frames. The planned peak is the most that this comes to, and no number of frames exceeds it.
-- The latency is the formula's exact value, rounded to the nearest, with a half going up.
-- Planning finishes, and so does taking in or drawing a row.
+- No command line, grid or frame can make either command overflow, read a row that isn't held, or panic in any other way.
 
 Of the grid file:
 
@@ -117,13 +129,14 @@ Of the grid file:
 ### Where the proofs stop
 
 - They go from the bytes that the standard library's reader gives to those that are handed to standard output, and assume that the input doesn't change while it's read.
-- They cover inputs that would fit in a list, with any added rows, which is at least 256 TiB.
-- They don't say how much has been written when a read or a write fails.
+- They cover inputs of up to 256 TiB, counting any added rows.
+- The peaks and `--max-rows` count only the source rows that are held for sampling. They leave out the grid, the plan, the buffers for input and output, and the copy of the latest row that `--pad` keeps.
+- They don't say how much has been written when a read or a write fails, or when `warp` is interrupted. Ctrl-C on a pipeline stops `warp` too, so nothing is padded.
 - They don't say that a whole command finishes, since its input may never end, or that it has enough memory.
 
 ## What's only tested
 
-- Reading the options, with their ranges, defaults and need for `--delay`.
+- Reading the options, with their ranges, defaults and need for `--delay`, and handing the delay, blanking and refresh rate to the planner.
 - The rest of the grid file: splitting it into lines and words, its header, gathering its nodes in order, and the standard library's splitting of a number into sign, digits and exponent.
 - Turning the peaks into the report's text, with its bytes, total and percentage, and its lines on delay and latency.
 - The printed counts of frames and padded rows, the schedule's CSV and the error messages.
