@@ -25,3 +25,23 @@ The owner has already accepted these three gaps, each of which gives no error:
 - examples/lens.grid, with its last five bytes cut off, changes 557 bytes of a noise frame, and blue's peak from 29 to 37.
 - A file that's rewritten in place while it's read gives a mixture of its old and new contents.
 - `warp GRID a.rgb > a.rgb` reports 0 frames, since the shell has already emptied the file.
+
+## 2027-01-08, a second review, at 5b41b0d
+
+No bug was found. This review looked where the one above didn't, and that one's points still stand.
+
+### What was tried
+- 20,000 damaged grid files against a separate parser and model: stray signs, control characters, Unicode spaces and digits, exponents past 64 bits, and files that are cut or doubled. All agreed, on the pixels of the 2,603 that were accepted, and on the reason or the line for the rest.
+- 400 runs fed one row at a time through a real pipe, up to 32768 pixels wide, with and without a pace and `--pad`. After each row, just the rows that were due had come out.
+- 192 runs whose reader waited 70 s before taking the frames, the schedule or the report, on pipes, sockets and terminals. Nothing was lost.
+- Standard input that's closed, a folder, a terminal that hangs up, a file that grows or shrinks, or a file that's already been read partway, up to an offset of 1 TiB. Devices, files in /proc, and a grid from a pipe.
+- Errors injected into single reads and writes, a limit on file size, stopping and resuming the program, and a hangup under `nohup`.
+- Long runs. 400 frames of 2160x2160, which is 5.6 GB, took 42 s and under 16 MB. The longest blanking didn't slow 1,000,000 small frames, which took 0.7 s. Refusing a 32768x32768 lens took 15 s.
+
+### For the owner to decide
+These were all seen, with examples/lens.grid unless it says otherwise.
+
+7. **With `--pad`, input of the wrong size or format succeeds.** One 640x480 frame of four bytes a pixel gives two scrambled frames, `padded 320 rows` and exit code 0. Two 640x400 frames give `padded 160 rows` and 0, with the top of the second picture in the first. Without `--pad`, both exit with 2, which is the only sign of such a mistake. Should README.md warn of that?
+8. **Bytes are lost if standard input is a socket of large packets.** One noise frame, sent over a `SOCK_SEQPACKET` socket in packets of 7,680 bytes, gave "the last frame has only 918016 of its 921600 bytes". With `--pad`, it gave `padded 2 rows` and exit code 0, and 720,929 bytes of the picture were wrong. Packets of 1,920 bytes aren't cut, and `cat | prewarp warp …` gives the right picture. It isn't counted as a bug, since the command is meant for files and pipes, from a terminal. Does any rig feed it packets?
+9. **A ring buffer can need twice the rows that are reported.** NOTES.md names this gap, but README.md and the report don't. A 640x480 grid that samples (x, 2y), with `--delay least`, reports 120 rows of each color, but by its schedule the rows that are held at once span 239. For the example lens the two are equal, both without a delay and at the least. Should `plan` give the span too?
+10. **`warp`'s report on one frame can be too low for a panel, and doesn't say so.** With `--delay 480`, one frame reports 480 rows of each color, and two report 515, 517 and 519. That's as the owner asked, and README.md says so, but one test image is a likely way to try a grid. Should the report say when the planned peak is higher?
