@@ -1,6 +1,8 @@
 // These tests run the real main on a simulated machine.
 import tasks
-import server/scenarios { CommandResult, becomes_true, run_command, start_command, write_file }
+import server/scenarios {
+  CommandResult, HostProcess, becomes_true, run_command, start_command, write_file,
+}
 import ./model
 import ./pace { Pace }
 import ./samples { Sample, Slack, file_text }
@@ -559,7 +561,10 @@ data Outcome { exit_code: Int?, frames: List<u8>, report: Text }
 
 fn warp_bytes(options: Str, input: [u8]) -> Outcome {
   write_file("frames", input)
-  process = start_command("warp grid frames{options}")
+  outcome_of(start_command("warp grid frames{options}"))
+}
+
+fn outcome_of(process: HostProcess) -> Outcome {
   Outcome {
     exit_code: process.wait_for_exit(1m),
     frames: process.stdout_bytes(),
@@ -593,5 +598,55 @@ test "wherever the input ends, --pad gives what the model's padded input would" 
     } else {
       expect padded == plain
     }
+  })
+}
+
+// Starts warp on a pipe that stays open, gives it some input, and presses Ctrl-C.
+fn interrupted_warp(options: Str, input: [u8]) -> HostProcess {
+  process = start_command("warp grid{options}")
+  process.type_bytes(input)
+  _ = tasks.sleep(1s)
+  process.signal(:int)
+  process
+}
+
+test "after Ctrl-C, --pad takes what the capture still writes, and pads it" with scenarios {
+  with_tool(() => {
+    write_file("grid", same_grid)
+    process = interrupted_warp(" --pad", "abcdefgh")
+    process.type_bytes("ijkl")
+    process.close_input()
+    expect outcome_of(process) == Outcome {
+      exit_code: 0,
+      frames: "abcdefghijklghijklghijkl".bytes,
+      report: "warped 1 frame\n{run_command("plan grid").stdout}padded 2 rows\n",
+    }
+  })
+}
+
+test "after Ctrl-C, a frame with no whole row fails as usual" with scenarios {
+  with_tool(() => {
+    write_file("grid", same_grid)
+    process = interrupted_warp(" --pad", "abcd")
+    process.close_input()
+    expect outcome_of(process) == Outcome {
+      exit_code: 2,
+      frames: [],
+      report: "prewarp: the last frame has only 4 of its 24 bytes\n",
+    }
+  })
+}
+
+test "the second Ctrl-C stops warp with --pad, and the first does without it" with scenarios {
+  pad = each(false, true)
+  with_tool(() => {
+    write_file("grid", same_grid)
+    process = interrupted_warp(if pad { " --pad" } else { "" }, "abcdef")
+    if pad {
+      expect process.wait_for_exit(1s) is none
+      process.signal(:int)
+    }
+
+    expect outcome_of(process) == Outcome { exit_code: 130, frames: "abcdef".bytes, report: "" }
   })
 }
