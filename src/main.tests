@@ -572,14 +572,18 @@ fn outcome_of(process: HostProcess) -> Outcome {
   }
 }
 
+fn pace_options(sample: Sample, slack: Slack?) -> Text {
+  pace = slack.map(it => it.pace(sample.grid()))
+  pace.map(it => " --delay {it.delay} --blanking {it.blanking}") else ""
+}
+
 test "wherever the input ends, --pad gives what the model's padded input would" (
   sample: Sample,
   slack: Slack?,
   cut: u16,
 ) with scenarios {
   grid = sample.grid()
-  pace = slack.map(it => it.pace(grid))
-  options = pace.map(it => " --delay {it.delay} --blanking {it.blanking}") else ""
+  options = pace_options(sample, slack)
   frames = sample.frames(3).flat_map(each => each)
   (frame_size, row_size) = (frames.size / 3, 3 * sample.width)
   input = frames[..Int(cut) % frames.size]
@@ -648,5 +652,26 @@ test "the second Ctrl-C stops warp with --pad, and the first does without it" wi
     }
 
     expect outcome_of(process) == Outcome { exit_code: 130, frames: "abcdef".bytes, report: "" }
+  })
+}
+
+test "wherever it comes, one Ctrl-C changes nothing for --pad on a pipe" (
+  sample: Sample,
+  slack: Slack?,
+  cut: u16,
+  press: u16,
+  is_slow_to_stop: Bool,
+) with scenarios {
+  options = pace_options(sample, slack) + " --pad"
+  frames = sample.frames(3).flat_map(each => each)
+  input = frames[..Int(cut) % frames.size]
+  pressed_at = Int(press) % (input.size + 1)
+  with_tool(() => {
+    write_file("grid", file_text(sample.grid()))
+    process = interrupted_warp(options, input[..pressed_at])
+    if is_slow_to_stop { _ = tasks.sleep(24h) }
+    process.type_bytes(input[pressed_at..])
+    process.close_input()
+    expect outcome_of(process) == warp_bytes(options, input)
   })
 }
