@@ -2,6 +2,7 @@
 
 ## Open questions about the spec
 - Should `--pad` do anything for input that ends inside the first row of a later frame? The last whole row that arrived is then the frame before's, and repeating it would break rule 4. So for now there's no row to repeat, and `warp` fails as it does without `--pad`. Dropping those few bytes and succeeding would keep rule 4 too.
+- Has `warp --pad` "opened its frames" if they're a named pipe that has no writer yet? Opening one doesn't wait for the writer, so for now it has, and it takes two Ctrl-Cs to stop.
 
 ## Rules that must always hold
 1. The streamed picture is, byte for byte, the one that I'd get by warping the whole frame at once.
@@ -14,6 +15,7 @@
 8. At any accepted delay and blanking, each frame comes out exactly as it would alone, without these options.
 9. A padded frame comes out exactly as if its added rows had been in the input, with the same peaks.
 10. `--pad` never changes or holds back a byte that I'd have got on standard output without it.
+11. One Ctrl-C, while `warp --pad` is taking frames from a pipe, changes nothing in its output, its report or its exit code.
 
 ## Other rules that a user would notice
 - Color is interleaved, 8 bits each, so an output row waits for its slowest color, and the other two keep their rows meanwhile.
@@ -34,4 +36,7 @@
 - The count of padded rows has no commas, like the report's other counts of rows.
 - A read that fails isn't the end of the input, so nothing is padded, and the rows that weren't yet due stay unwritten, even those of a whole frame.
 - A report that can't be written fails `warp`, though all of its frames are out by then. To do without the report, send standard error to /dev/null, and don't close it.
+- A signal that was ignored when the program started, as Ctrl-C is after a script's `&`, stays ignored.
+- SIGQUIT ends either command, but may first print where it was waiting.
+- If a `warp` that would outlast Ctrl-C is computing or blocked in a write, SIGHUP and SIGQUIT take up to 100 ms to end it, and may print a line about a grace period.
 - The schedule counts rows from 0. A source row that's missing from a color's discards is never stored for that color.

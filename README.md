@@ -58,6 +58,12 @@ Input that ends inside a frame is an error, unless `warp` has `--pad`. It then i
 
 The row has to be the short frame's own, since one frame's pixels never show up in the next. So input that ends inside any frame's first row still fails, just as it does without `--pad`. Nothing is padded after a read that fails.
 
+### Ctrl-C
+
+In `capture | tmp/prewarp warp GRID --pad`, the first Ctrl-C stops only the capture. `warp` reads on to the end of its input, and its output, report and exit code are those of a run with no Ctrl-C. A second Ctrl-C stops it at once, even if its input is still open or its output is blocked. Two within 200 ms count as one.
+
+That holds once `warp --pad` has planned its grid and opened its frames, if they're anything but a regular file, named or redirected. Otherwise one Ctrl-C stops either command.
+
 ## Frames and grids
 
 A frame is rows from top to bottom, with three bytes for each pixel: red, green and blue (`rgb24`). Frames follow each other with no header or padding, and come out the same size.
@@ -131,7 +137,7 @@ Of the grid file:
 - They go from the bytes that the standard library's reader gives to those that are handed to standard output, and assume that the input doesn't change while it's read.
 - They cover inputs of up to 256 TiB, counting any added rows.
 - The peaks and `--max-rows` count only the source rows that are held for sampling. They leave out the grid, the plan, the buffers for input and output, and the copy of the latest row that `--pad` keeps.
-- They don't say how much has been written when a read or a write fails, or when `warp` is interrupted. Ctrl-C on a pipeline stops `warp` too, so nothing is padded.
+- They don't say how much has been written when a read or a write fails, or when a signal ends `warp`.
 - They don't say that a whole command finishes, since its input may never end, or that it has enough memory.
 
 ## What's only tested
@@ -141,6 +147,7 @@ Of the grid file:
 - Turning the peaks into the report's text, with its bytes, total and percentage, and its lines on delay and latency.
 - The printed counts of frames and padded rows, the schedule's CSV and the error messages.
 - What's written when a read fails, or a file grows or shrinks while it's read, and that lost output stops the padding.
+- What Ctrl-C and other signals do. test/signals.py sends real ones, and needs Python 3.
 - The exit codes other than 0 and 1.
 
 The tests compare pixels, timing, peaks, schedules, limits and padding with a slow model, on generated grids and paces. slow/largest.sh runs the largest frames.

@@ -14,6 +14,7 @@ import ./picture { Color }
 import ./plan { Plan }
 import ./report
 import ./row_limit { RowLimit }
+import ./signals
 import ./stream { Stream }
 import ./whole_frame { frame_bytes, warped_frames }
 
@@ -69,6 +70,7 @@ table Problem   | exit_code: u8 {
   short_delay   | 1
   bad_input     | 2
   lost_output   | 101
+  closed_output | 141
 }
 
 type Failure { problem: Problem, message: Text }
@@ -122,14 +124,24 @@ fn run(command: Command) {
   claim (fails Failure { problem: :short_delay, .. }) == (plan_for failed :below_least(_))
   claim if plan_for failed _ { print_plan never called and warp never called }
 
+  // No signal is caught unless warp has --pad, and frames that aren't a regular file.
+  claim never uses Signals except [warp_capture]
+  claim before warp_capture(_, frames) {
+    command is :warp(options) and options.pad and is_regular_file(frames) returned false
+  }
+
   match command {
     :plan(options) =>
       print_plan(plan_within(options.grid, command.pacing(), options.max_rows), options.schedule)
-    :warp(options) => warp(
-      plan_within(options.grid, command.pacing(), options.max_rows),
-      options.frames?.path(),
-      options.pad,
-    )
+    :warp(options) => {
+      plan = plan_within(options.grid, command.pacing(), options.max_rows)
+      frames = options.frames?.path()
+      if options.pad and not is_regular_file(frames) {
+        warp_capture(plan, frames)
+      } else {
+        warp(plan, frames, options.pad)
+      }
+    }
   }
 }
 
@@ -208,6 +220,26 @@ fn print_plan(plan: Plan, as_schedule: Bool) {
     Console.print(report.schedule(plan))
   } else {
     Console.print(report.summary(plan, plan.peaks()))
+  }
+}
+
+// This goes by name, since a Reader takes a redirected file for a stream if it's partly read, or
+// open for writing too. If the frames can't be examined, opening them will say what's wrong.
+fn is_regular_file(frames: Path?) -> Bool {
+  stat = io.stat(frames else "/dev/stdin") catch _ { return false }
+  stat?.kind is some(:file)
+}
+
+// Ctrl-C goes to a whole pipeline. The first is meant for the capture, whose end is then padded.
+fn warp_capture(take plan: Plan, frames: Path?) {
+  // A closure would copy a plan that it captured, and its whole grid.
+  var handed_over = some(plan)
+  signals.outlast_ctrl_c(() => {
+    if handed_over.take() is some(taken) { warp(taken, frames, pad: true) }
+  }) catch failure {
+    // While any signal is caught, a closed pipe no longer ends the program by itself.
+    if failure.problem is :closed_output { signals.end_by(:pipe) }
+    fail failure
   }
 }
 
@@ -294,7 +326,7 @@ fn print_report(totals: filter.Totals, peaks: Str) {
     + "{peaks}\n"
     + report.padding(totals.added_rows)
   if Stderr.write(text) is :failed(reason) {
-    fail explain(:unwritable(io.Error { path: "standard error", reason }))
+    fail incomplete(:lost_output, io.Error { path: "standard error", reason })
   }
 }
 
@@ -317,10 +349,7 @@ fn explain(stopped: filter.Stopped) -> Failure {
     :unreadable(e) => bad_input(e.unquoted())
     :cut_short(received, size) =>
       bad_input("the last frame has only {received} of its {size} bytes")
-    :unwritable(e) => Failure {
-      problem: :lost_output,
-      message: "the output is incomplete: {e.unquoted()}",
-    }
+    :unwritable(e) => incomplete(if e.reason is :closed { :closed_output } else { :lost_output }, e)
   }
 }
 
@@ -336,3 +365,7 @@ fn explain_delay(problem: BadDelay) -> Failure {
 }
 
 fn bad_input(message: Str) -> Failure { Failure { problem: :bad_input, message } }
+
+fn incomplete(problem: Problem, cause: io.Error) -> Failure {
+  Failure { problem, message: "the output is incomplete: {cause.unquoted()}" }
+}

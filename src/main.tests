@@ -1,5 +1,6 @@
 // These tests run the real main on a simulated machine.
 import tasks
+import unix { SignalKind }
 import server/scenarios {
   CommandResult, HostProcess, becomes_true, run_command, start_command, write_file,
 }
@@ -673,5 +674,15 @@ test "wherever it comes, one Ctrl-C changes nothing for --pad on a pipe" (
     process.type_bytes(input[pressed_at..])
     process.close_input()
     expect outcome_of(process) == warp_bytes(options, input)
+  })
+}
+
+test "after Ctrl-C, other signals stop warp --pad, with nothing padded or reported" with scenarios {
+  (signal, exit_code) = each((SignalKind.hup, 129), (SignalKind.quit, 131), (SignalKind.term, 143))
+  with_tool(() => {
+    write_file("grid", same_grid)
+    process = interrupted_warp(" --pad", "abcdef")
+    process.signal(signal)
+    expect outcome_of(process) == Outcome { exit_code, frames: "abcdef".bytes, report: "" }
   })
 }

@@ -1,6 +1,7 @@
 #!/usr/bin/env python3
 # Sends real signals to the built program, $PROGRAM. It isn't a shell script, since a shell can't
 # tell a signal from an exit code, and its background jobs ignore Ctrl-C.
+import itertools
 import os
 import resource
 import select
@@ -22,7 +23,7 @@ def write_identity(name, width, height):
 
 
 @contextmanager
-def running(arguments, stdin=PIPE, stderr=PIPE, ignored=()):
+def running(arguments, stdin=PIPE, ignored=()):
     def set_signals():
         resource.setrlimit(resource.RLIMIT_CORE, (0, 0))
         for kind in SIGHUP, SIGINT, SIGPIPE, SIGQUIT, SIGTERM:
@@ -30,7 +31,7 @@ def running(arguments, stdin=PIPE, stderr=PIPE, ignored=()):
 
     command = [os.environ["PROGRAM"], *arguments.split()]
     with subprocess.Popen(
-        command, bufsize=0, stdin=stdin, stdout=PIPE, stderr=stderr, preexec_fn=set_signals
+        command, bufsize=0, stdin=stdin, stdout=PIPE, stderr=PIPE, preexec_fn=set_signals
     ) as process:
         try:
             yield process
@@ -48,6 +49,24 @@ def feed(process, row):
     wait_for_output(process)
 
 
+# Presses a Ctrl-C that has to be outlasted, and waits until another would count as a second.
+def press_first(process):
+    process.send_signal(SIGINT)
+    time.sleep(1)
+    assert process.poll() is None, (process.args, process.returncode)
+
+
+# Starts warp --pad, and leaves it waiting to read, or blocked in a write.
+@contextmanager
+def padding(is_blocked):
+    with running("warp large --pad" if is_blocked else "warp small --pad") as process:
+        feed(process, LARGE_ROW if is_blocked else b"abcdef")
+        if is_blocked:
+            process.stdin.close()
+        time.sleep(0.1)
+        yield process
+
+
 # Waits for a signal to end the process, without closing its input or reading its output.
 def expect_end_by(kind, process):
     code = process.wait(PATIENCE)
@@ -61,6 +80,34 @@ write_identity("large", 1000, 1000)
 LARGE_ROW = b"rgb" * 1000
 Path("frames").write_bytes(LARGE_ROW * 1000)
 
+# One Ctrl-C changes nothing for a capture, on standard input or through a named pipe.
+os.mkfifo("pipe")
+Path("lens").write_bytes((Path(__file__).parent / "../examples/lens.grid").read_bytes())
+Path("capture").write_bytes(bytes(at % 251 for at in range(500_000)))
+with running("warp lens capture --pad") as warp:
+    picture, report = warp.communicate(timeout=PATIENCE)
+    assert len(picture) == 921_600 and report.endswith(b"\npadded 220 rows\n"), report
+
+for name, target in ("-", ""), ("pipe", "> pipe"):
+    with running(f"warp lens {name} --pad") as warp:
+        capture = f"{{ head -c 490000 capture; kill -INT {warp.pid}; tail -c 10000 capture; }}"
+        writer = subprocess.Popen(f"{capture} {target}", shell=True, stdout=warp.stdin)
+        assert warp.communicate(timeout=PATIENCE) == (picture, report)
+        assert warp.returncode == 0 and writer.wait(PATIENCE) == 0
+
+# Nor does it disturb a write that's blocked.
+with padding(is_blocked=True) as warp:
+    press_first(warp)
+    assert warp.stdout.read() == LARGE_ROW * 1000 and warp.wait(PATIENCE) == 0
+    assert warp.stderr.read().endswith(b"\npadded 999 rows\n")
+
+# A failure keeps its message and its exit code.
+with padding(is_blocked=False) as warp:
+    press_first(warp)
+    message = b"prewarp: the last frame has only 1 of its 24 bytes\n"
+    assert warp.communicate(b"abcdef" * 3 + b"A", PATIENCE) == (b"abcdef" * 4, message)
+    assert warp.returncode == 2
+
 # One Ctrl-C stops warp without --pad.
 with running("warp small") as warp:
     feed(warp, b"abcdef")
@@ -68,7 +115,6 @@ with running("warp small") as warp:
     expect_end_by(SIGINT, warp)
 
 # It stops either command while that's still reading its grid.
-os.mkfifo("pipe")
 for arguments in "plan pipe", "warp pipe --pad":
     with running(arguments) as process, open("pipe", "wb"):
         process.send_signal(SIGINT)
@@ -90,23 +136,38 @@ for name, mode, offset in [
             warp.send_signal(SIGINT)
             expect_end_by(SIGINT, warp)
 
-# Other signals stop warp --pad, whether it's waiting to read or to write.
-for kind in SIGHUP, SIGQUIT, SIGTERM:
-    for grid, row in ("small", b"abcdef"), ("large", LARGE_ROW):
-        with running(f"warp {grid} --pad") as warp:
-            feed(warp, row)
-            if grid == "large":
-                warp.stdin.close()
-            time.sleep(0.1)
-            warp.send_signal(kind)
-            expect_end_by(kind, warp)
+# A second Ctrl-C stops warp --pad.
+for is_blocked in False, True:
+    with padding(is_blocked) as warp:
+        press_first(warp)
+        warp.send_signal(SIGINT)
+        expect_end_by(SIGINT, warp)
+
+# So do other signals, before the first Ctrl-C or after it.
+for kind, is_blocked, is_pressed in itertools.product(
+    [SIGHUP, SIGQUIT, SIGTERM], [False, True], [False, True]
+):
+    with padding(is_blocked) as warp:
+        if is_pressed:
+            press_first(warp)
+        warp.send_signal(kind)
+        expect_end_by(kind, warp)
 
 # So does a reader that goes away, and there's no message.
-with running("warp small --pad") as warp:
-    feed(warp, b"abcdef")
+for is_pressed in False, True:
+    with padding(is_blocked=False) as warp:
+        if is_pressed:
+            press_first(warp)
+        warp.stdout.close()
+        warp.stdin.close()
+        assert (warp.wait(PATIENCE), warp.stderr.read()) == (-SIGPIPE, b"")
+
+# If SIGPIPE is ignored, the exit code stands in for it.
+with running("warp small", ignored=[SIGPIPE]) as warp:
     warp.stdout.close()
-    warp.stdin.close()
-    assert (warp.wait(PATIENCE), warp.stderr.read()) == (-SIGPIPE, b"")
+    warp.stdin.write(b"abcdef")
+    code, errors = warp.wait(PATIENCE), warp.stderr.read()
+    assert code == 141 and b"the output is incomplete" in errors, (code, errors)
 
 # Signals that were ignored at the start stay ignored, as under nohup or after a script's &.
 with running("warp small --pad", ignored=[SIGHUP, SIGINT]) as warp:
