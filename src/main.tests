@@ -6,7 +6,7 @@ import server/scenarios {
 }
 import ./model
 import ./pace { Pace }
-import ./samples { Sample, Slack, file_text }
+import ./samples { Sample, Slack, extent, file_text, grid_of, pixel }
 
 // Red stays where it is, green moves up half a row, and blue moves up two rows.
 const shift_grid = """
@@ -684,5 +684,38 @@ test "after Ctrl-C, other signals stop warp --pad, with nothing padded or report
     process = interrupted_warp(" --pad", "abcdef")
     process.signal(signal)
     expect outcome_of(process) == Outcome { exit_code, frames: "abcdef".bytes, report: "" }
+  })
+}
+
+// Red and green stay where they are, and blue moves up by some rows.
+fn tall_grid(width: Int, height: Int, blue_shift: Int = 0) -> Text {
+  size = extent(width, height)
+  file_text(grid_of(size, size, (color, x, y) => pixel(x, y + [0, 0, blue_shift][color])))
+}
+
+test "a half goes up in plan's percentage" with scenarios {
+  (width, height, blue_shift, options, percent) = each(
+    (1, 4000, 0, " --delay 2", "0.08"),
+    (1, 4000, 3, "", "0.08"),
+    (1, 800, 0, "", "0.13"),
+    (1, 4001, 0, " --delay 2", "0.07"),
+    (2, 4000, 0, " --delay 40", "1.03"),
+    (1, 20_000, 0, " --delay 200", "1.01"),
+  )
+
+  with_tool(() => {
+    write_file("grid", tall_grid(width, height, blue_shift))
+    outcome = run_command("plan grid{options}")
+    expect outcome.exit_code == 0
+    expect outcome.stdout.lines()[5] == "{percent}% of a {width}x{height} frame"
+  })
+}
+
+test "a half goes up in warp's percentage" with scenarios {
+  with_tool(() => {
+    write_file("grid", tall_grid(1, 4000))
+    outcome = run_command("warp grid --pad --delay 2", input: "abc")
+    expect outcome.exit_code == 0 and outcome.stdout == "abc".repeat(4000)
+    expect outcome.stderr.lines()[6] == "0.08% of a 1x4000 frame"
   })
 }
