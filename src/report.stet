@@ -1,5 +1,5 @@
 // The text that tells a user how much buffering a grid takes.
-import ./picture { Color, Extent, bytes_per_pixel }
+import ./picture { Color, Extent, Length, bytes_per_pixel }
 import ./plan { Plan }
 
 pub fn summary(plan: Plan, peaks: [Int; 3]) -> Text {
@@ -27,6 +27,9 @@ expect padding(1079) == "padded 1079 rows\n"
 
 fn peak_buffering(frame: Extent, peaks: [Int; 3]) -> Text {
   proved require every rows in peaks { 0 <= rows <= 2 * frame.height }
+  claim result.ends_with(
+    "{percentage(peaks.sum(), frame.height)}% of a {frame.width}x{frame.height} frame"
+  )
 
   var lines: List<Text> = [table_line("color", "peak rows", "bytes")], total = 0
   for color in Color.all {
@@ -35,10 +38,23 @@ fn peak_buffering(frame: Extent, peaks: [Int; 3]) -> Text {
     total += rows
   }
 
-  percent = F64(100 * total) / F64(bytes_per_pixel * frame.height)
   lines.push(table_line("total", "{total}", "{total * frame.width}"))
-  lines.push("{percent.to_fixed(2)}% of a {frame.width}x{frame.height} frame")
+  lines.push("{percentage(total, frame.height)}% of a {frame.width}x{frame.height} frame")
   lines.join("\n")
+}
+
+// Returns what share of a frame these rows are, where each is a row of one color.
+fn percentage(rows: Size, height: Length) -> Text {
+  proved require rows <= 2 * bytes_per_pixel * height
+
+  // It's the nearest hundredth to the exact percentage, and a half goes up.
+  claim every nearest: Int {
+    if (2 * nearest - 1) * 3 * height <= 2 * rows * 10_000 < (2 * nearest + 1) * 3 * height {
+      result == "{nearest / 100}.{(nearest % 100).zero_pad(2)}"
+    }
+  }
+
+  (F64(100 * rows) / F64(bytes_per_pixel * height)).to_fixed(2)
 }
 
 fn table_line(label: Str, rows: Str, bytes: Str) -> Text {
