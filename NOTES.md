@@ -16,6 +16,7 @@
 9. A padded frame comes out exactly as if its added rows had been in the input, with the same peaks.
 10. `--pad` never changes or holds back a byte that I'd have got on standard output without it.
 11. One Ctrl-C, while `warp --pad` is taking frames from a pipe, changes nothing in its output, its report or its exit code.
+12. The percentage is always the exact one, rounded to the nearest hundredth, with a half going up.
 
 ## Other rules that a user would notice
 - Color is interleaved, 8 bits each, so an output row waits for its slowest color, and the other two keep their rows meanwhile.

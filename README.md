@@ -17,6 +17,8 @@ The frames go to standard output, and the report to standard error:
     total         85       54400
     5.90% of a 640x480 frame
 
+The percentage is the total's exact share of a frame, rounded once to two decimals. A half goes up.
+
 | Command or option | What it does |
 |-|-|
 | `warp GRID [FRAMES]` | Warps a file, or standard input. Without `--delay`, each row is written as soon as its source rows have arrived. |
@@ -116,6 +118,7 @@ Of the rows that are held:
 
 - Each color holds just the source rows that it's still going to sample, so without `--delay`, none between frames. The planned peak is the most that this comes to, over any number of frames.
 - `plan` reports the planned peaks, and `warp` reports those that it measured. The measured ones are never higher. They're equal after one frame or more, or with `--delay` after two.
+- In both reports, the printed percentage is the three peaks' exact share of a frame, rounded to the nearest hundredth, with a half going up.
 - `plan` prints its report or its schedule, once, and nothing else.
 
 Of refusals and failures:
@@ -144,7 +147,7 @@ Of the grid file:
 
 - Reading the options, with their ranges, defaults and need for `--delay`, and handing the delay, blanking and refresh rate to the planner.
 - The rest of the grid file: splitting it into lines and words, its header, gathering its nodes in order, and the standard library's splitting of a number into sign, digits and exponent.
-- Turning the peaks into the report's text, with its bytes, total and percentage, and its lines on delay and latency.
+- Turning the peaks into the report's table, with its bytes and total, and the lines on delay and latency.
 - The printed counts of frames and padded rows, the schedule's CSV and the error messages.
 - What's written when a read fails, or a file grows or shrinks while it's read, and that lost output stops the padding.
 - What Ctrl-C and other signals do. test/signals.py sends real ones, and needs Python 3.

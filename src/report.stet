@@ -4,6 +4,7 @@ import ./plan { Plan }
 
 pub fn summary(plan: Plan, peaks: [Int; 3]) -> Text {
   proved require every rows in peaks { 0 <= rows <= 2 * plan.grid.frame.height }
+  claim result.starts_with(peak_buffering(plan.grid.frame, peaks))
 
   var text = peak_buffering(plan.grid.frame, peaks)
   if plan.pace is some(pace) {
@@ -54,7 +55,9 @@ fn percentage(rows: Size, height: Length) -> Text {
     }
   }
 
-  (F64(100 * rows) / F64(bytes_per_pixel * height)).to_fixed(2)
+  frame_rows = bytes_per_pixel * height
+  hundredths = (rows * 10_000 + frame_rows / 2) / frame_rows
+  "{hundredths / 100}.{(hundredths % 100).zero_pad(2)}"
 }
 
 fn table_line(label: Str, rows: Str, bytes: Str) -> Text {
