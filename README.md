@@ -19,10 +19,12 @@ The frames go to standard output, and the report to standard error:
 
 The percentage is the total's exact share of a frame, rounded once to two decimals. A half goes up.
 
+**A ring buffer may need more rows than are reported.** The peaks assume that any row's place can be reused once it's discarded, and that rows that aren't sampled are never stored. A 640x480 grid that samples (x, 2y), with `--delay least`, reports 120 rows of each color, but the rows that are held at once span 239.
+
 | Command or option | What it does |
 |-|-|
 | `warp GRID [FRAMES]` | Warps a file, or standard input. Without `--delay`, each row is written as soon as its source rows have arrived. |
-| `warp GRID [FRAMES] --pad` | Completes a last frame that's cut short, by repeating its last whole row. |
+| `warp GRID [FRAMES] --pad` | Completes a last frame that's cut short, by repeating its last whole row. It can [hide a wrong or unfinished capture](#a-capture-that-stops-in-mid-frame). |
 | `plan GRID` | Prints the peaks from the grid alone. |
 | `plan GRID --schedule` | Prints CSV instead: the source row that each output row waits for, or with `--delay` its tick in frame 0, and the rows that each color discards after it. |
 | `--max-rows N`, `--max-rows R,G,B` | Refuses a grid if any color needs more rows than that. |
@@ -60,6 +62,8 @@ Input that ends inside a frame is an error, unless `warp` has `--pad`. It then i
 
 The row has to be the short frame's own, since one frame's pixels never show up in the next. So input that ends inside any frame's first row still fails, just as it does without `--pad`. Nothing is padded after a read that fails.
 
+**`--pad` can't tell a stopped capture from one that has crashed, is still being written, or has the wrong size or format.** It pads them all and exits with 0, and the report's `padded` line is the only sign. One 640x480 frame of four bytes a pixel comes out as two scrambled frames. A file that's still growing is read as far as it went when it was opened, so repeats take the place of real rows.
+
 ### Ctrl-C
 
 In `capture | tmp/prewarp warp GRID --pad`, the first Ctrl-C stops only the capture. `warp` reads on to the end of its input, and its output, report and exit code are those of a run with no Ctrl-C. A second Ctrl-C stops it at once, even if its input is still open or its output is blocked. Two within 200 ms count as one.
@@ -69,6 +73,8 @@ That holds once `warp --pad` has planned its grid and opened its frames, if they
 ## Frames and grids
 
 A frame is rows from top to bottom, with three bytes for each pixel: red, green and blue (`rgb24`). Frames follow each other with no header or padding, and come out the same size.
+
+**Frames must come from a file, a pipe or another stream of bytes.** Packet sockets, such as `SOCK_SEQPACKET`, aren't supported. Part of a packet can be lost, which with `--pad` gives a wrong picture and exit code 0.
 
 A grid is a text file. This one leaves red alone, moves green up half a row, and moves blue up two:
 
