@@ -1,7 +1,6 @@
 # Notes
 
 ## Open questions about the spec
-- Should `--pad` do anything for input that ends inside the first row of a later frame? The last whole row that arrived is then the frame before's, and repeating it would break rule 4. So for now there's no row to repeat, and `warp` fails as it does without `--pad`. Dropping those few bytes and succeeding would keep rule 4 too.
 - Has `warp --pad` "opened its frames" if they're a named pipe that has no writer yet? Opening one doesn't wait for the writer, so for now it has, and it takes two Ctrl-Cs to stop.
 
 ## Rules that must always hold
@@ -20,7 +19,7 @@
 
 ## Other rules that a user would notice
 - Color is interleaved, 8 bits each, so an output row waits for its slowest color, and the other two keep their rows meanwhile.
-- A row is discarded right after its last use, even if older ones are still held, and one that's never sampled is never stored. A ring buffer could need more rows than are reported.
+- A row is discarded right after its last use, even if older ones are still held.
 - Everything outside the source frame is black, and the arithmetic is just as README.md gives it.
 - A file of frames is read as far as it went when it was opened. Frames that are added later are left out, with exit code 0. A file that shrinks is an error ("it's busy"), and other changes aren't noticed.
 - Empty input succeeds, with 0 frames and peaks of 0.

@@ -547,6 +547,15 @@ test "a frame with no whole row isn't padded, even from the frame before" with s
   })
 }
 
+test "one byte after a whole frame fails, with or without --pad" with scenarios {
+  whole = "abcdefghijklmnopqrstuvwx"
+  with_tool(() => {
+    write_file("same", same_grid)
+    expect run_command("warp same" + each("", " --pad"), input: whole + "A")
+      == CommandResult { ..failure(2, "the last frame has only 1 of its 24 bytes"), stdout: whole }
+  })
+}
+
 test "--pad is only for warp, and takes no value" with scenarios {
   with_tool(() => {
     outcome = run_command(
