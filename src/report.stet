@@ -29,19 +29,18 @@ expect padding(1079) == "padded 1079 rows\n"
 fn peak_buffering(frame: Extent, peaks: [Int; 3]) -> Text {
   proved require every rows in peaks { 0 <= rows <= 2 * frame.height }
   claim result.ends_with(
-    "{percentage(peaks.sum(), frame.height)}% of a {frame.width}x{frame.height} frame"
+    "\n{percentage(peaks.sum(), frame.height)}% of a {frame.width}x{frame.height} frame"
   )
 
-  var lines: List<Text> = [table_line("color", "peak rows", "bytes")], total = 0
+  var lines: List<Text> = [table_line("color", "peak rows", "bytes")]
   for color in Color.all {
     rows = peaks[Int(color)]
     lines.push(table_line(color.name, "{rows}", "{rows * frame.width}"))
-    total += rows
   }
 
+  total = peaks.sum()
   lines.push(table_line("total", "{total}", "{total * frame.width}"))
-  lines.push("{percentage(total, frame.height)}% of a {frame.width}x{frame.height} frame")
-  lines.join("\n")
+  lines.join("\n") + "\n{percentage(total, frame.height)}% of a {frame.width}x{frame.height} frame"
 }
 
 // Returns what share of a frame these rows are, where each is a row of one color.
