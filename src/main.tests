@@ -6,6 +6,7 @@ import server/scenarios {
 }
 import ./model
 import ./pace { Pace }
+import ./picture { Point }
 import ./samples { Sample, Slack, extent, file_text, grid_of, pixel }
 
 // Red stays where it is, green moves up half a row, and blue moves up two rows.
@@ -56,7 +57,12 @@ fn with_tool(scene: fn()) {
   scenarios.run(
     main,
     autostart: false,
-    files: [("shift", shift_grid), ("flip", flip_grid), ("bad", "frame 2 4\ncell 0 0")],
+    files: [
+      ("shift", shift_grid),
+      ("flip", flip_grid),
+      ("sparse", sparse_grid),
+      ("bad", "frame 2 4\ncell 0 0"),
+    ],
     scene,
   )
 }
@@ -726,5 +732,141 @@ test "a half goes up in warp's percentage" with scenarios {
     outcome = run_command("warp grid --pad --delay 2", input: "abc")
     expect outcome.exit_code == 0 and outcome.stdout == "abc".repeat(4000)
     expect outcome.stderr.lines()[6] == "0.08% of a 1x4000 frame"
+  })
+}
+
+test "each color is blended across a row, and with black past its edges" with scenarios {
+  grid = grid_of(extent(3, 3), extent(2, 2), (color, x, y) => {
+    Point { x: x * 256 + [-128, 0, 64][color], y: y * 256 }
+  })
+
+  with_tool(() => {
+    write_file("grid", file_text(grid))
+    outcome = run_command("warp grid -", input: "AaKDdNGgQBbLEeOHhRCcMFfPIiS")
+    expect outcome.exit_code == 0 and outcome.stdout == `!aLCdOFg=!bMDePGh>"cNEfQHi>`
+    expect outcome.stderr.starts_with("warped 1 frame\n")
+  })
+}
+
+// Red takes every other row, green always blends rows 1 and 2, and blue lies beside the frame.
+const sparse_grid = """
+  frame 1 4
+  cell 1 4
+  0 0  0 1.5  5 0
+  1 0  1 1.5  6 0
+  0 8  0 1.5  5 4
+  1 8  1 1.5  6 4
+  """
+
+test "the schedule leaves out the rows that a color never samples" with scenarios {
+  header = "output_row,after_source_row,discard_red,discard_green,discard_blue\n"
+  with_tool(() => {
+    expect run_command("plan sparse --schedule")
+      == CommandResult { stdout: header + "0,2,0,,\n1,2,2,,\n2,2,,,\n3,2,,1 2,\n" }
+  })
+}
+
+test "a color that samples nothing fits a limit of 0" with scenarios {
+  expected = """
+    color  peak rows       bytes
+    red            2           2
+    green          2           2
+    blue           0           0
+    total          4           4
+    33.33% of a 1x4 frame
+
+    """
+
+  with_tool(() => {
+    expect run_command("plan sparse --max-rows 0 --max-rows 2,2,0")
+      == CommandResult { stdout: expected }
+  })
+}
+
+test "with no input, --pad adds nothing and no row is held" with scenarios {
+  expected = """
+    warped 0 frames
+    color  peak rows       bytes
+    red            0           0
+    green          0           0
+    blue           0           0
+    total          0           0
+    0.00% of a 2x4 frame
+
+    """
+
+  with_tool(() => {
+    write_file("same", same_grid)
+    expect run_command("warp same --pad") == CommandResult { stderr: expected }
+  })
+}
+
+test "a bad line's number counts comments and blanks, and comes before a bad delay" with scenarios {
+  with_tool(() => {
+    write_file("grid", "# a lens\r\nframe 2 4\r\ncell 2 4\r\n\r\n0 0 0 0 0 1000000.001\r\n")
+    expect run_command("plan grid --delay 5") == failure(
+      2,
+      "grid: line 5: expected x and y for red, green and blue: six numbers within 1000000 of 0",
+    )
+  })
+}
+
+test "frames that are missing are explained with --pad too" with scenarios {
+  with_tool(() => {
+    write_file("same", same_grid)
+    expect run_command("warp same gone --pad", input: "abcdef")
+      == failure(2, "gone: no such file or folder")
+  })
+}
+
+test "--blanking and --refresh need --delay" with scenarios {
+  command = each("plan", "warp")
+  (option, value) = each(("--blanking", 0), ("--refresh", 90))
+  with_tool(() => {
+    write_file("same", same_grid)
+    expect run_command("{command} same {option} {value}", input: frame)
+      == failure(2, "{option} needs --delay (see --help)")
+  })
+}
+
+test "the help lists the commands, and each one's options" with scenarios {
+  commands = """
+    usage: prewarp COMMAND
+    Bends raw RGB frames row by row, to cancel a lens's distortion.
+      plan GRID           report how many source rows each color needs
+      warp GRID [FRAMES]  write warped frames to standard output, and a report to standard error
+      -h, --help
+
+    """
+
+  plan_start = """
+    usage: prewarp plan [options] GRID
+    report how many source rows each color needs
+      --max-rows ROWS  refuse a grid that needs more rows: N of each color, or R,G,B
+      --schedule       print instead, as CSV, when each row is written and discarded
+
+    """
+
+  warp_start = """
+    usage: prewarp warp [options] GRID [FRAMES]
+    write warped frames to standard output, and a report to standard error
+      FRAMES           raw 8-bit RGB, from standard input if it's left out
+      --pad            complete a short last frame by repeating its last whole row
+      --max-rows ROWS  refuse a grid that needs more rows: N of each color, or R,G,B
+
+    """
+
+  ending = """
+      --delay D        scan steadily, D line periods behind the source, or the 'least'
+      --blanking B     with --delay, leave B idle line periods between frames (0 to 32768)
+      --refresh HZ     with --delay, report the latency at HZ frames a second (1 to 1000)
+      -h, --help
+
+    """
+
+  with_tool(() => {
+    expect run_command("--help") == CommandResult { stdout: commands }
+    expect run_command("plan --help") == CommandResult { stdout: plan_start + ending }
+    expect run_command("warp --help") == CommandResult { stdout: warp_start + ending }
   })
 }
