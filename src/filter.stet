@@ -4,11 +4,14 @@ part proofs/filter
 import io
 import system
 import ./grid { Grid }
-import ./padding { is_padded, padded_input, rows_to_add }
+import ./padding { is_padded, padded_input, rows_to_add, share_rows }
 import ./picture { Color }
 import ./plan { Plan }
 import ./stream { Stream, due_rows_are_out, peaks_go_by_the_frames }
-import ./whole_frame { frame_at, frame_bytes, input_row, output_rows, warped_frames, warped_rows }
+import ./whole_frame {
+  frame_at, frame_bytes, index_splits, input_row, output_rows, output_rows_join, warped_frames,
+  warped_rows,
+}
 
 // Why the output stops short of the input's end.
 pub type Stopped =
@@ -114,9 +117,83 @@ pub fn warp_frames(edit stream: Stream, edit input: io.Reader, pad: Bool) -> Tot
     after Stdout.write returned _ { Stdout.flush returned :done }
   }
 
+  last_row = warp_whole_rows(edit stream, edit input, keeps_last: pad)
+  spec ended = stream
+  added_rows = if pad { pad_frame(edit stream, last_row) } else { 0 }
+  spec filled = stream
+  drain(edit stream)
+  left_over = input.buffered().size
+
+  // The rows that those three steps wrote join up, for any input that has the rows that they took.
+  prove every contents: List<u8> {
+    every source: List<u8> {
+      if is_reading(input, contents)
+          and share_rows(grid, contents, source, ended.rows_in())
+          and repeats_row(grid, source, last_row, ended.rows_in(), stream.rows_in()) {
+        io.printed() == output_rows(grid, source, 0, stream.rows_out())
+      }
+    }
+  } by {
+    output_rows_join(grid, 0, ended.rows_out(), filled.rows_out())
+    output_rows_join(grid, 0, filled.rows_out(), stream.rows_out())
+  }
+
+  // If no row was added, the input itself is one of those.
+  prove every contents: List<u8> {
+    if is_reading(input, contents) and added_rows == 0 {
+      io.printed() == output_rows(grid, contents, 0, stream.rows_out())
+        and is_all_out(stream, contents, left_over)
+    }
+  } by {
+    output_ends_with_the_input(stream, contents, left_over)
+  }
+
+  // Otherwise, the padded input is.
+  prove every contents: List<u8> {
+    every padded: List<u8> {
+      if is_reading(input, contents) and added_rows > 0 and padded == padded_input(grid, contents) {
+        padded.size == stream.frames_read * frame_bytes(grid)
+          and io.printed() == warped_frames(grid, padded, stream.frames_read)
+      }
+    }
+  } by {
+    padding_repeats_the_last_row(ended, contents, left_over)
+    output_ends_with_the_padding(stream, padded)
+  }
+
+  proof peaks_go_by_the_frames(stream)
+  if added_rows == 0 { refuse_short_frame(stream, left_over) }
+  Totals { frames: stream.frames_read, added_rows }
+}
+
+// Warps rows as they arrive, until less than one is left. With keeps_last, returns the last of
+// them.
+fn warp_whole_rows(edit stream: Stream, edit input: io.Reader, keeps_last: Bool) -> List<u8>
+    fails Stopped {
+  spec grid = old stream.plan.grid
+  proved require stream.is_new(), input.position() == 0
+  claim identical(stream.plan, old stream.plan)
+  claim (fails :unreadable(_)) == (io.Reader.fill failed _)
+  claim if succeeds {
+    stream.is_waiting() and not stream.is_closed and input.buffered().size < 3 * grid.frame.width
+  }
+
+  claim if succeeds and keeps_last and stream.rows_in() > 0 { result.size == stream.row_bytes() }
+  claim every contents: List<u8> {
+    if succeeds and is_reading(input, contents) {
+      has_taken(stream, contents, input.buffered().size)
+        and missing_rows(stream) == rows_to_add(grid, contents)
+        and has_warped_start_of(contents, stream)
+        and if keeps_last and stream.rows_in() > 0 {
+          result == input_row(grid, contents, stream.rows_in() - 1)
+        }
+    }
+  } by {
+    missing_rows_are_counted(stream, contents, input.buffered().size)
+  }
+
   size = stream.row_bytes()
   var last_row = List<u8>()
-  spec var taken: [List<u8>] = []
   proof due_rows_are_out(stream)
   while wait_for(edit input, size) >= size {
     invariant identical(stream.plan, old stream.plan)
@@ -126,23 +203,15 @@ pub fn warp_frames(edit stream: Stream, edit input: io.Reader, pad: Bool) -> Tot
     invariant input.position() == stream.rows_in() * size
     invariant input.position() % size == 0
       and stream.rows_out() == stream.plan.rows_due_in_run(input.position() / size)
+    invariant if keeps_last and stream.rows_in() > 0 { last_row.size == size }
     invariant every contents: List<u8> {
       if is_reading(input, contents) {
-        input.position() <= contents.size and has_rows(grid, contents, taken)
+        input.position() <= contents.size
+          and has_warped_start_of(contents, stream)
+          and if keeps_last and stream.rows_in() > 0 {
+            last_row == input_row(grid, contents, stream.rows_in() - 1)
+          }
       }
-    }
-
-    // The output is right for any input that starts with these rows, and so for a padded one.
-    invariant taken.size == stream.rows_in()
-    invariant every source: List<u8> {
-      if has_rows(grid, source, taken) {
-        stream.may_be_reading(source)
-          and io.printed() == output_rows(grid, source, 0, stream.rows_out())
-      }
-    }
-
-    invariant if pad and taken.size > 0 {
-      last_row.size == size and last_row == taken[taken.size - 1]
     }
 
     spec written = stream.rows_out()
@@ -153,130 +222,70 @@ pub fn warp_frames(edit stream: Stream, edit input: io.Reader, pad: Bool) -> Tot
     }
 
     stream.push(input.buffered()[..size])
-    spec taken = taken + [input.buffered()[..size]]
-    if pad { last_row = input.buffered()[..size] }
+    if keeps_last { last_row = input.buffered()[..size] }
     input.skip(size)
     write_due_rows(edit stream)
     proof due_rows_are_out(stream)
-    proof whole_frame.index_splits(stream.rows_in(), size, 0)
-    proof whole_frame.output_rows_join(grid, 0, written, stream.rows_out())
+    proof index_splits(stream.rows_in(), size, 0)
+    proof output_rows_join(grid, 0, written, stream.rows_out())
   }
 
-  spec ended = stream
-  spec rest = input.buffered().size
-  prove every contents: List<u8> {
-    if is_reading(input, contents) {
-      contents.size == taken.size * size + rest and has_rows(grid, contents, taken)
-    }
-  }
+  last_row
+}
 
-  // Until a frame has a whole row of its own, last_row is the previous frame's, and would bleed.
-  can_pad = pad and stream.current.rows_read > 0
-  added_rows = if can_pad { stream.frame().height - stream.current.rows_read } else { 0 }
-  repeat_row(edit stream, last_row, added_rows)
-  proof whole_frame.output_rows_join(grid, 0, ended.rows_out(), stream.rows_out())
-  prove every source: List<u8> {
-    if has_rows(grid, source, taken)
-        and repeats_row(grid, source, last_row, taken.size, stream.rows_in()) {
+// The stream has taken all of an input but the bytes that are left over, which aren't a whole row.
+spec fn has_taken(stream: Stream, contents: [u8], left_over: Int) -> Bool {
+  size = 3 * stream.plan.grid.frame.width
+  0 <= left_over < size and contents.size == stream.rows_in() * size + left_over
+}
+
+// The output so far is right for any input that starts with the same rows, such as a padded one.
+spec fn has_warped_start_of(contents: [u8], stream: Stream) -> Bool {
+  grid = stream.plan.grid
+  every source: List<u8> {
+    if share_rows(grid, contents, source, stream.rows_in()) {
       stream.may_be_reading(source)
         and io.printed() == output_rows(grid, source, 0, stream.rows_out())
     }
   }
-
-  spec written = stream.rows_out()
-  stream.close()
-  write_due_rows(edit stream)
-  proof whole_frame.output_rows_join(grid, 0, written, stream.rows_out())
-  prove every source: List<u8> {
-    if has_rows(grid, source, taken)
-        and repeats_row(grid, source, last_row, taken.size, stream.rows_in()) {
-      io.printed() == output_rows(grid, source, 0, stream.rows_out())
-    }
-  }
-
-  flush()
-
-  prove every contents: List<u8> {
-    if is_reading(input, contents) {
-      added_rows == if pad { rows_to_add(grid, contents) } else { 0 }
-    }
-  } by {
-    missing_rows_are_counted(ended, contents, rest)
-  }
-
-  received = stream.current.rows_read * size + input.buffered().size
-  prove every contents: List<u8> {
-    if is_reading(input, contents) and not can_pad {
-      contents.size == stream.rows_in() * size + rest
-        and io.printed() == output_rows(grid, contents, 0, stream.rows_out())
-    }
-  }
-
-  prove every contents: List<u8> {
-    if contents.size == stream.rows_in() * size + rest {
-      output = output_rows(grid, contents, 0, stream.rows_out())
-      if received > 0 {
-        contents.size % frame_bytes(grid) != 0 and output == ready_output(old stream.plan, contents)
-      } else {
-        contents.size == stream.frames_read * frame_bytes(grid)
-          and output == warped_frames(grid, contents, stream.frames_read)
-      }
-    }
-  } by {
-    output_ends_with_the_input(stream, contents, rest)
-  }
-
-  prove every contents: List<u8> {
-    every padded: List<u8> {
-      if is_reading(input, contents) and can_pad and padded == padded_input(grid, contents) {
-        padded.size == stream.frames_read * frame_bytes(grid)
-          and io.printed() == warped_frames(grid, padded, stream.frames_read)
-      }
-    }
-  } by {
-    padding_repeats_the_last_row(grid, contents, taken, rest)
-    output_ends_with_the_padding(stream, padded, ended.frames_read + 1)
-  }
-
-  prove if can_pad { stream.current.rows_read == 0 } by {
-    whole_frame.index_splits(ended.frames_read + 1, grid.frame.height, 0)
-    whole_frame.index_splits(stream.frames_read, grid.frame.height, stream.current.rows_read)
-  }
-
-  proof peaks_go_by_the_frames(stream)
-  if received > 0 and not can_pad { fail :cut_short(received, stream.frame().height * size) }
-  Totals { frames: stream.frames_read, added_rows }
 }
 
-// Gives the stream some more copies of a row, within its current frame.
-fn repeat_row(edit stream: Stream, row: [u8], copies: Size) fails Stopped {
+// Completes the current frame with copies of its last whole row, and returns how many that took.
+fn pad_frame(edit stream: Stream, last_row: [u8]) -> Int fails Stopped {
   spec start = old stream
   spec height = old stream.frame().height
   proved require stream.is_waiting(), not stream.is_closed
-  proved require if copies > 0 {
-    row.size == stream.row_bytes()
-      and 0 < stream.current.rows_read <= stream.frame().height - copies
+  proved require if stream.current.rows_read > 0 { last_row.size == stream.row_bytes() }
+  claim identical(stream.plan, start.plan)
+  claim if succeeds {
+    result == missing_rows(start) and has_repeated(last_row, result, start, stream)
   }
 
-  claim identical(stream.plan, start.plan)
-  claim if succeeds { has_repeated(row, copies, start, stream) }
+  claim if succeeds { stream.current.rows_read == 0 }
 
+  // Until a frame has a whole row of its own, last_row is the previous frame's, and would bleed.
+  if stream.current.rows_read == 0 { return 0 }
+
+  copies = stream.frame().height - stream.current.rows_read
   for added in 0..copies {
-    invariant has_repeated(row, added, start, stream)
+    invariant has_repeated(last_row, added, start, stream)
 
     spec written = stream.rows_out()
-    proof whole_frame.index_splits(start.frames_read, height, start.current.rows_read + added)
-    proof whole_frame.index_splits(stream.frames_read, height, stream.current.rows_read)
+    proof index_splits(start.frames_read, height, start.current.rows_read + added)
+    proof rows_in_splits(stream)
     flush()  // As before a read, so that no row waits, and lost output stops the work.
-    stream.push(row)
+    stream.push(last_row)
     write_due_rows(edit stream)
-    proof whole_frame.output_rows_join(
-      start.plan.grid,
-      start.rows_out(),
-      written,
-      stream.rows_out(),
-    )
+    proof output_rows_join(start.plan.grid, start.rows_out(), written, stream.rows_out())
   }
+
+  proof index_splits(start.frames_read + 1, height, 0)
+  proof rows_in_splits(stream)
+  copies
+}
+
+spec fn missing_rows(stream: Stream) -> Int {
+  if stream.current.rows_read == 0 { 0 } else { stream.frame().height - stream.current.rows_read }
 }
 
 // The stream has taken just these copies of a row, and what it gave out is all that was printed.
@@ -296,16 +305,34 @@ spec fn has_repeated(row: [u8], copies: Int, before: Stream, now: Stream) -> Boo
     }
 }
 
-spec fn has_rows(grid: Grid, source: [u8], rows: [List<u8>]) -> Bool {
-  every index, row in rows { input_row(grid, source, index) == row }
-}
-
 spec fn repeats_row(grid: Grid, source: [u8], row: [u8], first: Int, end: Int) -> Bool {
   every index in first..end { input_row(grid, source, index) == row }
 }
 
+// Writes the rest of the last whole frame, now that no more rows will come.
+fn drain(edit stream: Stream) fails Stopped {
+  proved require stream.is_waiting()
+  claim stream.is_closed and stream.is_waiting() and has_written_since(old stream, stream)
+  claim stream.current.rows_read == old stream.current.rows_read by {
+    rows_in_splits(old stream)
+    rows_in_splits(stream)
+  }
+
+  stream.close()
+  write_due_rows(edit stream)
+  flush()
+}
+
+// Fails if the input ended inside a frame, with some bytes left over after its last whole row.
+fn refuse_short_frame(stream: Stream, left_over: Size) fails Stopped {
+  size = stream.row_bytes()
+  received = stream.current.rows_read * size + left_over
+  if received > 0 { fail :cut_short(received, stream.frame().height * size) }
+}
+
 fn write_due_rows(edit stream: Stream) {
   claim stream.is_waiting() and has_written_since(old stream, stream)
+  claim stream.is_closed == old stream.is_closed
 
   while stream.pull() is some(warped) {
     invariant has_written_since(old stream, stream)
@@ -317,7 +344,6 @@ fn write_due_rows(edit stream: Stream) {
 // The stream has taken nothing in, and the rows that it gave out are all that has been printed.
 spec fn has_written_since(before: Stream, now: Stream) -> Bool {
   identical(now.plan, before.plan)
-    and now.is_closed == before.is_closed
     and now.rows_in() == before.rows_in()
     and now.rows_out() >= before.rows_out()
     and every contents: List<u8> {
@@ -332,6 +358,8 @@ spec fn has_written_since(before: Stream, now: Stream) -> Bool {
 // Returns how many bytes are buffered, which is less than size only at the end of the input. The
 // output is flushed before each read, so that the work stops soon after any of it is lost.
 fn wait_for(edit input: io.Reader, size: Int) -> Int fails Stopped {
+  claim (fails :unreadable(_)) == (io.Reader.fill failed _)
+
   if input.buffered().size < size { flush() }
   input.fill(size) catch e { fail :unreadable(e) }
 }

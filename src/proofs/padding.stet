@@ -89,7 +89,7 @@ proof fn row_is_its_own(grid: Grid, input: [u8], index: Int, y: Int) {
     == input_row(grid, input[index * frame_bytes(grid)..], y)
 }
 
-spec fn share_rows(grid: Grid, first: [u8], second: [u8], end: Int) -> Bool {
+pub spec fn share_rows(grid: Grid, first: [u8], second: [u8], end: Int) -> Bool {
   every index in 0..end {
     input_row(grid, first, index) == input_row(grid, second, index)
   }
