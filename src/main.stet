@@ -304,28 +304,24 @@ fn warp(take plan: Plan, frames: Path?, pad: Bool) {
     }
   }
 
-  claim before print_report(totals, _) { filter.warp_frames returned totals }
-  claim after report.summary returned text { print_report(_, text) called }
+  claim before report.after_warp(_, _, totals) { filter.warp_frames returned totals }
+  claim after report.after_warp returned text { print_report(text) called }
+  claim never uses report.summary except [report.after_warp]
   claim report.summary.calls.size == Int(succeeds or is_report_lost())
 
   var stream = Stream(plan)
   var input = io.reader_or_stdin(frames) catch e { fail bad_input("{e.unquoted()}") }
   totals = filter.warp_frames(edit stream, edit input, pad) catch e { fail explain(e) }
 
-  print_report(totals, report.summary(stream.plan, stream.peaks))
+  print_report(report.after_warp(stream.plan, stream.peaks, totals))
 }
 
 // The report is part of the output, so it can't go by io.print_error, which ignores a failure.
-fn print_report(totals: filter.Totals, peaks: Str) {
+fn print_report(text: Str) {
   claim fails == is_report_lost()
-  claim any Stderr.write(bytes) returned _ {
-    bytes.ends_with("{peaks}\n".bytes + report.padding(totals.added_rows).bytes)
-  }
+  claim any Stderr.write(bytes) returned _ { bytes == "{text}\n".bytes }
 
-  text = "warped {totals.frames.with_noun("frame", "frames")}\n"
-    + "{peaks}\n"
-    + report.padding(totals.added_rows)
-  if Stderr.write(text) is :failed(reason) {
+  if Stderr.write("{text}\n") is :failed(reason) {
     fail incomplete(:lost_output, io.Error { path: "standard error", reason })
   }
 }

@@ -1,7 +1,10 @@
-// The text that tells a user how much buffering a grid takes.
+// All the wording of the reports and the schedule. No text here ends with a line break, which is
+// left to the code that prints it.
+import ./filter { Totals }
 import ./picture { Color, Extent, Length, bytes_per_pixel }
 import ./plan { Plan }
 
+// Returns plan's report: the peaks, and then any delay and latency.
 pub fn summary(plan: Plan, peaks: [Int; 3]) -> Text {
   proved require every rows in peaks { 0 <= rows <= 2 * plan.grid.frame.height }
   claim result.starts_with(peak_buffering(plan.grid.frame, peaks))
@@ -17,14 +20,28 @@ pub fn summary(plan: Plan, peaks: [Int; 3]) -> Text {
   text
 }
 
-// Returns the line that ends warp's report, or nothing if no rows were added.
-pub table padding(added_rows: Int) -> Text {
-  0    => ""
-  1    => "padded 1 row\n"
-  else => "padded {added_rows} rows\n"
+// Returns warp's report, which is the summary between the counts of frames and of any added rows.
+pub fn after_warp(plan: Plan, peaks: [Int; 3], totals: Totals) -> Text {
+  proved require every rows in peaks { 0 <= rows <= 2 * plan.grid.frame.height }
+  claim summary(plan, peaks) called and summary.calls.size == 1
+  claim any summary returned text {
+    result.ends_with(
+      if totals.added_rows == 0 { text } else { "{text}\n{added_rows_line(totals.added_rows)}" }
+    )
+  }
+
+  var text = "warped {totals.frames.with_noun("frame", "frames")}\n{summary(plan, peaks)}"
+  if totals.added_rows != 0 { text += "\n{added_rows_line(totals.added_rows)}" }
+  text
 }
 
-expect padding(1079) == "padded 1079 rows\n"
+// This can't use with_noun, which would put commas in the count.
+table added_rows_line(added_rows: Int) -> Text {
+  1    => "padded 1 row"
+  else => "padded {added_rows} rows"
+}
+
+expect added_rows_line(1079) == "padded 1079 rows"
 
 fn peak_buffering(frame: Extent, peaks: [Int; 3]) -> Text {
   proved require every rows in peaks { 0 <= rows <= 2 * frame.height }
