@@ -1,4 +1,6 @@
-// The command line. Only this module, warp_command.stet and filter.stet read or write anything.
+// Plans the grid that the command line names, and runs the command on that plan. Only this module,
+// warp_command.stet and filter.stet read or write anything. signals.stet looks at what kind of file
+// the frames are, and can end the program without returning here.
 must not panic
 
 import cli
@@ -14,7 +16,7 @@ import ./plan { Plan }
 import ./report
 import ./row_limit { RowLimit }
 import ./signals
-import ./warp_command { warp }
+import ./warp_command
 import ./filter
 
 // Bends raw RGB frames row by row, to cancel a lens's distortion.
@@ -85,12 +87,15 @@ fn main() -> u8 {
 
 fn run(command: Command) {
   // Nothing goes to standard output unless the plan is within the limit that the user gave.
-  claim never uses Stdout except [print_plan, warp]
+  claim never uses Stdout except [print_plan, warp_command.warp]
   claim before print_plan(plan, _) { command is :plan(options) and fits(plan, options.max_rows) }
-  claim before warp(plan, _, _) { command is :warp(options) and fits(plan, options.max_rows) }
+  claim before warp_command.warp(plan, _, _) {
+    command is :warp(options) and fits(plan, options.max_rows)
+  }
 
   // The grid that was named is planned as asked, and the command is carried out once if that fits.
-  claim read_grid(command.grid()) called and print_plan.calls.size + warp.calls.size <= 1
+  claim read_grid(command.grid()) called
+    and print_plan.calls.size + warp_command.warp.calls.size <= 1
   claim after read_grid returned grid { plan_for(grid, command.pacing()) called }
   claim plan_for.calls.size <= 1
   claim after plan_for returned plan {
@@ -108,15 +113,20 @@ fn run(command: Command) {
   // Nothing else is a reason to fail, and the rows or the delay are only blamed if they're at
   // fault.
   claim fails
-    == (is_over(command.max_rows()) or read_grid failed _ or plan_for failed _ or warp failed _)
+    == (is_over(command.max_rows())
+      or read_grid failed _
+      or plan_for failed _
+      or warp_command.warp failed _)
   claim (fails Failure { problem: :too_many_rows, .. }) == is_over(command.max_rows())
   claim (fails Failure { problem: :short_delay, .. }) == (plan_for failed :below_least(_))
-  claim if plan_for failed _ { print_plan never called and warp never called }
+  claim if plan_for failed _ { print_plan never called and warp_command.warp never called }
 
   // No signal is caught unless warp has --pad, and frames that aren't a regular file.
-  claim never uses Signals except [warp_capture]
-  claim before warp_capture(_, frames) {
-    command is :warp(options) and options.pad and is_regular_file(frames) returned false
+  claim never uses Signals except [signals.outlast_ctrl_c]
+  claim before signals.outlast_ctrl_c(_) {
+    command is :warp(options)
+      and options.pad
+      and signals.is_regular_file(options.frames?.path()) returned false
   }
 
   match command {
@@ -124,12 +134,7 @@ fn run(command: Command) {
       print_plan(plan_within(options.grid, command.pacing(), options.max_rows), options.schedule)
     :warp(options) => {
       plan = plan_within(options.grid, command.pacing(), options.max_rows)
-      frames = options.frames?.path()
-      if options.pad and not is_regular_file(frames) {
-        warp_capture(plan, frames)
-      } else {
-        warp(plan, frames, options.pad)
-      }
+      warp_command.run(plan, options.frames?.path(), options.pad)
     }
   }
 }
@@ -160,7 +165,7 @@ spec fn Command.max_rows(self) -> RowLimit? {
 spec fn is_carried_out(command: Command, plan: Plan) -> Bool {
   match command {
     :plan(options) => print_plan(plan, options.schedule) called
-    :warp(options) => warp(plan, options.frames?.path(), options.pad) called
+    :warp(options) => warp_command.warp(plan, options.frames?.path(), options.pad) called
   }
 }
 
@@ -209,26 +214,6 @@ fn print_plan(plan: Plan, as_schedule: Bool) {
     Console.print(report.schedule(plan))
   } else {
     Console.print(report.summary(plan, plan.peaks()))
-  }
-}
-
-// This goes by name, since a Reader takes a redirected file for a stream if it's partly read, or
-// open for writing too. If the frames can't be examined, opening them will say what's wrong.
-fn is_regular_file(frames: Path?) -> Bool {
-  stat = io.stat(frames else "/dev/stdin") catch _ { return false }
-  stat?.kind is some(:file)
-}
-
-// Ctrl-C goes to a whole pipeline. The first is meant for the capture, whose end is then padded.
-fn warp_capture(take plan: Plan, frames: Path?) {
-  // A closure would copy a plan that it captured, and its whole grid.
-  var handed_over = some(plan)
-  signals.outlast_ctrl_c(() => {
-    if handed_over.take() is some(taken) { warp(taken, frames, pad: true) }
-  }) catch failure {
-    // While any signal is caught, a closed pipe no longer ends the program by itself.
-    if failure.problem is :closed_output { signals.end_by(:pipe) }
-    fail failure
   }
 }
 

@@ -8,10 +8,19 @@ import ./padding { is_padded, rows_to_add }
 import ./picture { Color }
 import ./plan { Plan }
 import ./report
+import ./signals
 import ./stream { Stream }
 import ./whole_frame { frame_bytes, warped_frames }
 
-pub fn warp(take plan: Plan, frames: Path?, pad: Bool) {
+pub fn run(take plan: Plan, frames: Path?, pad: Bool) {
+  // A closure would copy a plan that it captured, and its whole grid.
+  var handed_over = some(plan)
+  signals.around_warp(frames, pad, () => {
+    if handed_over.take() is some(taken) { warp(taken, frames, pad) }
+  })
+}
+
+fn warp(take plan: Plan, frames: Path?, pad: Bool) {
   spec grid = old plan.grid
   claim never uses files except [files.read]
   claim io.reader_or_stdin(frames) called and io.reader_or_stdin.calls.size <= 1
