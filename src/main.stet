@@ -9,11 +9,10 @@ import system
 import ./failure { Failure, bad_input }
 import ./grid { Grid }
 import ./grid_file
-import ./pace { Hertz, Ticks }
-import ./pacing { BadDelay, Delay, Pacing, plan_for }
 import ./picture { Color }
 import ./plan { Plan }
 import ./report
+import ./requested_pace { BadDelay, RequestedPace, plan_for }
 import ./row_limit { RowLimit }
 import ./signals
 import ./warp_command
@@ -28,42 +27,23 @@ data PlanOptions {
   grid: cli.File,
   max_rows: RowLimit?,  // refuse a grid that needs more rows: N of each color, or R,G,B
   schedule: Bool,       // print instead, as CSV, when each row is written and discarded
-  delay: Delay?,        // scan steadily, D line periods behind the source, or the 'least'
-  blanking: Ticks?,     // with --delay, leave B idle line periods between frames
-  refresh: Hertz?,      // with --delay, report the latency at HZ frames a second
+  pace: RequestedPace,
 }
-  where delay is not none or blanking is none, "--blanking needs --delay",
-    delay is not none or refresh is none, "--refresh needs --delay"
 
 data WarpOptions {
   grid: cli.File,
   frames: cli.FileOrDash?,  // raw 8-bit RGB, from standard input if it's left out
   pad: Bool,                // complete a short last frame by repeating its last whole row
   max_rows: RowLimit?,      // refuse a grid that needs more rows: N of each color, or R,G,B
-  delay: Delay?,            // scan steadily, D line periods behind the source, or the 'least'
-  blanking: Ticks?,         // with --delay, leave B idle line periods between frames
-  refresh: Hertz?,          // with --delay, report the latency at HZ frames a second
+  pace: RequestedPace,
 }
-  where delay is not none or blanking is none, "--blanking needs --delay",
-    delay is not none or refresh is none, "--refresh needs --delay"
 
 Command is cli.Cli
 
-PlanOptions is cli.Cli {
-  grid as "GRID",
-  max_rows as "--max-rows ROWS",
-  delay as "--delay D",
-  blanking as "--blanking B",
-  refresh as "--refresh HZ"
-}
+PlanOptions is cli.Cli { grid as "GRID", max_rows as "--max-rows ROWS" }
 
 WarpOptions is cli.Cli {
-  grid as "GRID",
-  frames as "FRAMES",
-  max_rows as "--max-rows ROWS",
-  delay as "--delay D",
-  blanking as "--blanking B",
-  refresh as "--refresh HZ"
+  grid as "GRID", frames as "FRAMES", max_rows as "--max-rows ROWS"
 }
 
 fn main() -> u8 {
@@ -96,7 +76,7 @@ fn run(command: Command) {
   // The grid that was named is planned as asked, and the command is carried out once if that fits.
   claim read_grid(command.grid()) called
     and print_plan.calls.size + warp_command.warp.calls.size <= 1
-  claim after read_grid returned grid { plan_for(grid, command.pacing()) called }
+  claim after read_grid returned grid { plan_for(grid, command.pace()) called }
   claim plan_for.calls.size <= 1
   claim after plan_for returned plan {
     if fits(plan, command.max_rows()) {
@@ -131,21 +111,19 @@ fn run(command: Command) {
 
   match command {
     :plan(options) =>
-      print_plan(plan_within(options.grid, command.pacing(), options.max_rows), options.schedule)
+      print_plan(plan_within(options.grid, command.pace(), options.max_rows), options.schedule)
     :warp(options) => {
-      plan = plan_within(options.grid, command.pacing(), options.max_rows)
+      plan = plan_within(options.grid, command.pace(), options.max_rows)
       warp_command.run(plan, options.frames?.path(), options.pad)
     }
   }
 }
 
-fn Command.pacing(self) -> Pacing? {
-  (delay, blanking, refresh) = match self {
-    :plan(options) => (options.delay, options.blanking, options.refresh)
-    :warp(options) => (options.delay, options.blanking, options.refresh)
+fn Command.pace(self) -> RequestedPace {
+  match self {
+    :plan(options) => options.pace
+    :warp(options) => options.pace
   }
-
-  Pacing { delay: try delay, blanking: blanking else 0, refresh }
 }
 
 spec fn Command.grid(self) -> cli.File {
@@ -178,7 +156,7 @@ spec fn fits(plan: Plan, max_rows: RowLimit?) -> Bool {
   every color: Color { plan.peak_rows(color) <= limit.rows[Int(color)] }
 }
 
-fn plan_within(file: cli.File, asked: Pacing?, max_rows: RowLimit?) -> Plan {
+fn plan_within(file: cli.File, asked: RequestedPace, max_rows: RowLimit?) -> Plan {
   claim if succeeds { fits(result, max_rows) }
 
   grid = read_grid(file)

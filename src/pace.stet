@@ -4,6 +4,7 @@ import ./picture { Length, max_length }
 pub type Ticks = Int where 0 <= it <= max_length
 pub type Hertz = Int where 1 <= it <= 1000
 
+// A pace that's settled: its delay is a number, and its defaults are filled in.
 pub data Pace {
   delay: Ticks,         // from a frame's first source row to its first output row
   blanking: Ticks = 0,  // between frames
