@@ -9,42 +9,15 @@ import system
 import ./failure { Failure, bad_input }
 import ./grid { Grid }
 import ./grid_file
+import ./options { Command, SharedOptions }
 import ./picture { Color }
 import ./plan { Plan }
 import ./report
-import ./requested_pace { BadDelay, RequestedPace, plan_for }
+import ./requested_pace { BadDelay, plan_for }
 import ./row_limit { RowLimit }
 import ./signals
 import ./warp_command
 import ./filter
-
-// Bends raw RGB frames row by row, to cancel a lens's distortion.
-type Command =
-  | plan(PlanOptions)  // report how many source rows each color needs
-  | warp(WarpOptions)  // write warped frames to standard output, and a report to standard error
-
-data PlanOptions {
-  grid: cli.File,
-  max_rows: RowLimit?,  // refuse a grid that needs more rows: N of each color, or R,G,B
-  schedule: Bool,       // print instead, as CSV, when each row is written and discarded
-  pace: RequestedPace,
-}
-
-data WarpOptions {
-  grid: cli.File,
-  frames: cli.FileOrDash?,  // raw 8-bit RGB, from standard input if it's left out
-  pad: Bool,                // complete a short last frame by repeating its last whole row
-  max_rows: RowLimit?,      // refuse a grid that needs more rows: N of each color, or R,G,B
-  pace: RequestedPace,
-}
-
-Command is cli.Cli
-
-PlanOptions is cli.Cli { grid as "GRID", max_rows as "--max-rows ROWS" }
-
-WarpOptions is cli.Cli {
-  grid as "GRID", frames as "FRAMES", max_rows as "--max-rows ROWS"
-}
 
 fn main() -> u8 {
   // A valid command line is run once, and the exit code tells how that ended.
@@ -66,20 +39,19 @@ fn main() -> u8 {
 }
 
 fn run(command: Command) {
+  spec asked = command.shared_options()
+
   // Nothing goes to standard output unless the plan is within the limit that the user gave.
   claim never uses Stdout except [print_plan, warp_command.warp]
-  claim before print_plan(plan, _) { command is :plan(options) and fits(plan, options.max_rows) }
-  claim before warp_command.warp(plan, _, _) {
-    command is :warp(options) and fits(plan, options.max_rows)
-  }
+  claim before print_plan(plan, _) { command is :plan(..) and fits(plan, asked.max_rows) }
+  claim before warp_command.warp(plan, _, _) { command is :warp(..) and fits(plan, asked.max_rows) }
 
   // The grid that was named is planned as asked, and the command is carried out once if that fits.
-  claim read_grid(command.grid()) called
-    and print_plan.calls.size + warp_command.warp.calls.size <= 1
-  claim after read_grid returned grid { plan_for(grid, command.pace()) called }
+  claim read_grid(asked.grid) called and print_plan.calls.size + warp_command.warp.calls.size <= 1
+  claim after read_grid returned grid { plan_for(grid, asked.pace) called }
   claim plan_for.calls.size <= 1
   claim after plan_for returned plan {
-    if fits(plan, command.max_rows()) {
+    if fits(plan, asked.max_rows) {
       is_carried_out(command, plan)
     } else {
       fails Failure { problem: :too_many_rows, .. }
@@ -93,57 +65,33 @@ fn run(command: Command) {
   // Nothing else is a reason to fail, and the rows or the delay are only blamed if they're at
   // fault.
   claim fails
-    == (is_over(command.max_rows())
+    == (is_over(asked.max_rows)
       or read_grid failed _
       or plan_for failed _
       or warp_command.warp failed _)
-  claim (fails Failure { problem: :too_many_rows, .. }) == is_over(command.max_rows())
+  claim (fails Failure { problem: :too_many_rows, .. }) == is_over(asked.max_rows)
   claim (fails Failure { problem: :short_delay, .. }) == (plan_for failed :below_least(_))
   claim if plan_for failed _ { print_plan never called and warp_command.warp never called }
 
   // No signal is caught unless warp has --pad, and frames that aren't a regular file.
   claim never uses Signals except [signals.outlast_ctrl_c]
   claim before signals.outlast_ctrl_c(_) {
-    command is :warp(options)
+    command is :warp(_, options, _, _)
       and options.pad
       and signals.is_regular_file(options.frames?.path()) returned false
   }
 
+  plan = plan_within(command.shared_options())
   match command {
-    :plan(options) =>
-      print_plan(plan_within(options.grid, command.pace(), options.max_rows), options.schedule)
-    :warp(options) => {
-      plan = plan_within(options.grid, command.pace(), options.max_rows)
-      warp_command.run(plan, options.frames?.path(), options.pad)
-    }
-  }
-}
-
-fn Command.pace(self) -> RequestedPace {
-  match self {
-    :plan(options) => options.pace
-    :warp(options) => options.pace
-  }
-}
-
-spec fn Command.grid(self) -> cli.File {
-  match self {
-    :plan(options) => options.grid
-    :warp(options) => options.grid
-  }
-}
-
-spec fn Command.max_rows(self) -> RowLimit? {
-  match self {
-    :plan(options) => options.max_rows
-    :warp(options) => options.max_rows
+    :plan(_, _, options, _) => print_plan(plan, options.schedule)
+    :warp(_, options, _, _) => warp_command.run(plan, options.frames?.path(), options.pad)
   }
 }
 
 spec fn is_carried_out(command: Command, plan: Plan) -> Bool {
   match command {
-    :plan(options) => print_plan(plan, options.schedule) called
-    :warp(options) => warp_command.warp(plan, options.frames?.path(), options.pad) called
+    :plan(_, _, options, _) => print_plan(plan, options.schedule) called
+    :warp(_, options, _, _) => warp_command.warp(plan, options.frames?.path(), options.pad) called
   }
 }
 
@@ -156,12 +104,12 @@ spec fn fits(plan: Plan, max_rows: RowLimit?) -> Bool {
   every color: Color { plan.peak_rows(color) <= limit.rows[Int(color)] }
 }
 
-fn plan_within(file: cli.File, asked: RequestedPace, max_rows: RowLimit?) -> Plan {
-  claim if succeeds { fits(result, max_rows) }
+fn plan_within(asked: SharedOptions) -> Plan {
+  claim if succeeds { fits(result, asked.max_rows) }
 
-  grid = read_grid(file)
-  plan = plan_for(grid, asked) catch e { fail explain_delay(e) }
-  if max_rows is some(limit) {
+  grid = read_grid(asked.grid)
+  plan = plan_for(grid, asked.pace) catch e { fail explain_delay(e) }
+  if asked.max_rows is some(limit) {
     limit.check(plan) catch e { fail Failure { problem: :too_many_rows, message: "{e}" } }
   }
 
