@@ -7,8 +7,10 @@ import ./pace { Pace }
 import ./picture { Color, Length, Point }
 import ./whole_frame { position_of, samples_row, touches_row }
 
-// The last use of a source row that nothing samples. It comes before every output row.
-const unused = -1
+// Each of these comes before every real row or tick, so it needs no special case in a comparison.
+const unused = -1   // the last use of a source row that nothing samples
+const no_tick = -1  // the tick of that last use
+const no_row = -1   // the deepest source row of an output row that samples none
 
 pub type Plan {
   pub readonly grid: Grid,
@@ -87,7 +89,7 @@ pub spec fn ColorPlan.is_consistent(self, due: [Int], period: Int) -> Bool {
 
 // For each source row, the tick of its last use.
 pub spec fn ticks_of(last_use: [Int], due: [Int]) -> [Int] {
-  last_use.map(y => due.get(y) else unused)
+  last_use.map(y => due.get(y) else no_tick)
 }
 
 // The count only rises as a source row arrives, so those are the ticks that matter.
@@ -303,7 +305,7 @@ fn scan(grid: Grid, color: Color) -> Usage {
 spec fn are_deepest(deepest_row: [Int], grid: Grid, color: Color) -> Bool {
   every y, deepest in deepest_row {
     deepest < grid.frame.height
-      and (deepest == unused or samples_row(grid, color, y, deepest))
+      and (deepest == no_row or samples_row(grid, color, y, deepest))
       and samples_nothing_past(deepest, grid, color, y)
   }
 }
@@ -322,9 +324,9 @@ fn mark_uses(edit last_use: [Int], points: [Point], width: Length, y: Int) -> In
     }
   }
 
-  claim result == unused or (0 <= result < last_use.size and any_touches(points, width, result))
+  claim result == no_row or (0 <= result < last_use.size and any_touches(points, width, result))
 
-  var deepest = unused
+  var deepest = no_row
   for point in points {
     if point.right() < 0 or point.left() >= width { continue }
     for row in [point.top(), point.bottom()] {
@@ -361,7 +363,7 @@ fn color_plan(take last_use: List<Int>, due: [Int], period: Size) -> ColorPlan {
   proved require every last in last_use { unused <= last < last_use.size }
   claim result.last_use == old last_use and result.is_consistent(due, period)
 
-  last_tick = last_use.map(y => if y == unused { unused } else { due[y] })
+  last_tick = last_use.map(y => if y == unused { no_tick } else { due[y] })
   ColorPlan { discards: group_by_last_use(last_use), last_use, peak_rows: peak(last_tick, period) }
 }
 
