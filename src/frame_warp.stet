@@ -5,8 +5,7 @@ import ./picture { Color, bytes_per_pixel }
 import ./plan { Plan, due_rows_come_first, rows_in_frame }
 import ./row_buffer { RowBuffer }
 import ./whole_frame {
-  Position, color_of, is_frame, is_warped_row, plane_of, samples_row, source_of, touches_row,
-  value_at,
+  color_of, is_frame, is_warped_row, plane_of, samples_row, source_of, touches_row, value_at,
 }
 
 pub type FrameWarp {

@@ -6,8 +6,8 @@ import ./grid { Grid }
 import ./picture { Color }
 import ./plan { Plan, due_rows_come_first, samples_nothing_past }
 import ./whole_frame {
-  Position, frame_at, frame_bytes, index_splits, input_row, is_frame, is_warped_row, plane_of,
-  samples_row, source_of, touches_row, value_at, warped_frames, warped_row, warped_rows,
+  frame_at, frame_bytes, index_splits, input_row, is_frame, plane_of, samples_row, source_of,
+  touches_row, value_at, warped_frames, warped_row, warped_rows,
 }
 
 pub spec fn whole_rows(grid: Grid, input: [u8]) -> Int { input.size / (3 * grid.frame.width) }
@@ -68,6 +68,8 @@ pub proof fn padding_never_bleeds(grid: Grid, input: [u8], index: Int) {
   }
 }
 
+// No row is added to whole frames. Like the two above, this is a promise in README.md, and not a
+// step in another proof.
 pub proof fn whole_frames_need_no_padding(grid: Grid, input: [u8]) {
   require input.size % frame_bytes(grid) == 0
   claim rows_to_add(grid, input) == 0

@@ -191,15 +191,7 @@ pub spec fn is_identity(grid: Grid) -> Bool {
   }
 }
 
-pub proof fn identity_changes_nothing(output: [u8], grid: Grid, frame: [List<u8>], y: Int) {
-  require is_identity(grid), is_frame(frame, grid), 0 <= y < grid.frame.height
-  require is_warped_row(output, grid, frame, y)
-  claim output == frame[y]
-
-  warped_row_is_unique(output, grid, frame, y)  // So it's enough to look at warped_row.
-  identity_returns_a_row(grid, frame, y)
-}
-
+// An identity grid gives whole frames back unchanged.
 pub proof fn identity_returns_the_input(grid: Grid, input: [u8], count: Int) {
   require is_identity(grid), count >= 0, count * frame_bytes(grid) <= input.size
   claim warped_frames(grid, input, count) == input[..count * frame_bytes(grid)]

@@ -21,7 +21,7 @@ proof fn nine_places_decide(digits: [u8], exponent: Int, kept: Int) {
 
   prove is_truncated(billionths, is_exact, pixels) by {
     if exponent >= -places {
-      padding_is_exact(value_of_digits(digits, 10), exponent)
+      adding_zeros_is_exact(value_of_digits(digits, 10), exponent)
     } else {
       dropping_truncates(digits, exponent, kept)
     }
@@ -37,7 +37,7 @@ proof fn truncation_decides(billionths: Int, is_exact: Bool, pixels: Fraction) {
   claim is_nearest((billionths * 256 + billion / 2) / billion, pixels)
 }
 
-proof fn padding_is_exact(count: Int, exponent: Int) {
+proof fn adding_zeros_is_exact(count: Int, exponent: Int) {
   require exponent >= -places
   claim is_truncated(count * Int(10).power(exponent + places), true, scaled(count, exponent))
 

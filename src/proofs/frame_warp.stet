@@ -84,27 +84,12 @@ proof fn buffer_stands_for_the_frame(
     == value_at(plane_of(frame, color), position)
 
   sampled_rows_are_held(warp, plan, color, x)
-  only_touched_rows_matter(
+  whole_frame.only_touched_rows_matter(
     warp.buffers[Int(color)].rows,
     plane_of(frame, color),
     plan.grid.frame.width,
     position,
   )
-}
-
-proof fn only_touched_rows_matter(
-  held: [List<u8>],
-  plane: [List<u8>],
-  width: Int,
-  position: Position,
-) {
-  require held.size == plane.size
-  require every row in 0..plane.size { held[row].size <= width and plane[row].size <= width }
-  require every row in 0..plane.size {
-    if touches_row(position, width, row) { held[row] == plane[row] }
-  }
-
-  claim value_at(held, position) == value_at(plane, position)
 }
 
 proof fn discards_are_held(warp: FrameWarp, plan: Plan, color: Color) {

@@ -183,27 +183,11 @@ proof fn row_warps_alike(grid: Grid, first: [List<u8>], second: [List<u8>], deep
       }
     }
 
-    value_needs_only_its_rows(
+    whole_frame.only_touched_rows_matter(
       plane_of(first, color),
       plane_of(second, color),
       grid.frame.width,
       source_of(grid, color, x, y),
     )
   }
-}
-
-proof fn value_needs_only_its_rows(
-  first: [List<u8>],
-  second: [List<u8>],
-  width: Int,
-  position: Position,
-) {
-  require first.size == second.size
-  require every row in 0..first.size {
-    first[row].size == width
-      and second[row].size == width
-      and if touches_row(position, width, row) { first[row] == second[row] }
-  }
-
-  claim value_at(first, position) == value_at(second, position)
 }

@@ -1,4 +1,5 @@
-// Why an identity grid changes nothing, and how rows and frames add up to a whole output.
+// Why an identity grid changes nothing, how rows and frames add up to a whole output, and which
+// rows a value depends on.
 part of whole_frame
 
 proof fn identity_samples_in_place(grid: Grid, color: Color, x: Int, y: Int) {
@@ -102,4 +103,20 @@ proof fn frame_is_its_own_bytes(grid: Grid, input: [u8], start: Int) {
 
   spec alone = input[start..start + frame_bytes(grid)]
   claim frame_at(grid, input, start) == frame_at(grid, alone, 0)
+}
+
+// Two planes have the same value at a position if they agree on the rows that it touches.
+pub proof fn only_touched_rows_matter(
+  first: [List<u8>],
+  second: [List<u8>],
+  width: Int,
+  position: Position,
+) {
+  require first.size == second.size
+  require every row in 0..second.size { first[row].size <= width and second[row].size <= width }
+  require every row in 0..second.size {
+    if touches_row(position, width, row) { first[row] == second[row] }
+  }
+
+  claim value_at(first, position) == value_at(second, position)
 }
