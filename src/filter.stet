@@ -313,10 +313,7 @@ spec fn repeats_row(grid: Grid, source: [u8], row: [u8], first: Int, end: Int) -
 fn drain(edit stream: Stream) fails Stopped {
   proved require stream.is_waiting()
   claim stream.is_closed and stream.is_waiting() and has_written_since(old stream, stream)
-  claim stream.current.rows_read == old stream.current.rows_read by {
-    rows_in_splits(old stream)
-    rows_in_splits(stream)
-  }
+  claim stream.current.rows_read == old stream.current.rows_read by { rows_in_splits(stream) }
 
   stream.close()
   write_due_rows(edit stream)

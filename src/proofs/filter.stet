@@ -76,6 +76,4 @@ proof fn rows_in_splits(stream: Stream) {
   require stream.is_waiting()
   claim stream.rows_in() / stream.frame().height == stream.frames_read
   claim stream.rows_in() % stream.frame().height == stream.current.rows_read
-
-  index_splits(stream.frames_read, stream.frame().height, stream.current.rows_read)
 }
