@@ -1,13 +1,16 @@
 import system { FakeDisk, FakeStdout }
 import ./pace { Pace }
-import ./samples { extent, grid_of, pixel }
+import ./samples { identity_grid }
 
 with Fs, Disk, FileInfo, FileControl = FakeDisk.new(), Stdout, Console = FakeStdout.new()
 
-// An identity grid of 1 by 2 pixels.
-fn identity_stream() -> Stream {
-  Stream(Plan(grid_of(extent(1, 2), extent(1, 2), (_, x, y) => pixel(x, y))))
-}
+// A frame that's one pixel wide and this high takes several reads.
+const tall = 2000
+
+fn identity_stream(height: Int = 2) -> Stream { Stream(Plan(identity_grid(1, height))) }
+
+// Each frame of this one comes out while the next arrives.
+fn delayed_stream() -> Stream { Stream(identity_stream().plan.at_pace(Pace { delay: 2 })) }
 
 fn warp_file(pad: Bool) -> Int {
   var stream = identity_stream(), input = io.reader("frames")
@@ -42,9 +45,6 @@ test "lost output stops the work before the input ends" {
   expect 0 < Stdout.write.calls.size < 40_000
 }
 
-// Each frame of this one comes out while the next arrives.
-fn delayed_stream() -> Stream { Stream(identity_stream().plan.at_pace(Pace { delay: 2 })) }
-
 test "the input's end brings out the rest of the last whole frame" {
   io.save("frames", "rgbRGBxyzXYZ")
   var stream = delayed_stream(), input = io.reader("frames")
@@ -77,14 +77,9 @@ test "losing the rows that follow the input's end is noticed" {
   expect Stdout.write.calls.size == 2
 }
 
-// An identity grid of 1 by 2000 pixels, whose frame takes several reads.
-fn tall_stream() -> Stream {
-  Stream(Plan(grid_of(extent(1, 2000), extent(1, 2000), (_, x, y) => pixel(x, y))))
-}
-
 test "nothing is padded after a read that fails in mid-frame" {
-  io.save("frames", "rgb".repeat(2000))
-  var stream = tall_stream(), input = io.reader("frames")
+  io.save("frames", "rgb".repeat(tall))
+  var stream = identity_stream(tall), input = io.reader("frames")
   rows = input.fill(3) / 3
 
   Disk.read_at_yielding.answer_next(:failed(:other))
@@ -94,7 +89,7 @@ test "nothing is padded after a read that fails in mid-frame" {
 
 test "lost output stops the padding" {
   io.save("frames", "rgb")
-  var stream = tall_stream(), input = io.reader("frames")
+  var stream = identity_stream(tall), input = io.reader("frames")
   for _ in 0..3 { Stdout.flush.answer_next(:done) }
   Stdout.flush.answer_next(:failed(:full))
   expect warp_frames(edit stream, edit input, pad: true) fails :unwritable(io.Error {

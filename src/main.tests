@@ -7,7 +7,7 @@ import server/scenarios {
 import ./model
 import ./pace { Pace }
 import ./picture { Point }
-import ./samples { Sample, Slack, extent, file_text, grid_of, pixel }
+import ./samples { Sample, Slack, extent, file_text, grid_of, identity_grid, one_cell_grid, pixel }
 
 // Red stays where it is, green moves up half a row, and blue moves up two rows.
 const shift_grid = """
@@ -20,13 +20,23 @@ const shift_grid = """
   """
 
 // Red repeats the top row, green is turned upside down, and blue stays where it is.
-const flip_grid = """
+const mixed_grid = """
   frame 1 4
   cell 1 4
   0 0  0 3   0 0
   1 0  1 3   1 0
   0 0  0 -1  0 4
   1 0  1 -1  1 4
+  """
+
+// Red takes every other row, green always blends rows 1 and 2, and blue lies beside the frame.
+const sparse_grid = """
+  frame 1 4
+  cell 1 4
+  0 0  0 1.5  5 0
+  1 0  1 1.5  6 0
+  0 8  0 1.5  5 4
+  1 8  1 1.5  6 4
   """
 
 const shift_report = """
@@ -59,13 +69,17 @@ fn with_tool(scene: fn()) {
     autostart: false,
     files: [
       ("shift", shift_grid),
-      ("flip", flip_grid),
+      ("mixed", mixed_grid),
       ("sparse", sparse_grid),
+      ("identity", file_text(identity_grid(2, 4))),
+      ("upside_down", file_text(one_cell_grid(1, 4, (_, x, y) => pixel(x, 3 - y)))),
       ("bad", "frame 2 4\ncell 0 0"),
     ],
     scene,
   )
 }
+
+fn write_grid(grid: Grid) { write_file("grid", file_text(grid)) }
 
 fn failure(exit_code: Int, message: Str) -> CommandResult {
   CommandResult { exit_code, stderr: "prewarp: {message}\n" }
@@ -90,7 +104,7 @@ test "the schedule says when each row is written and discarded" with scenarios {
 
 test "the schedule matches the model's" (sample: Sample) with scenarios {
   with_tool(() => {
-    write_file("grid", file_text(sample.grid()))
+    write_grid(sample.grid())
     expect run_command("plan grid --schedule").stdout.lines()[1..].join("\n")
       == model.schedule(sample.grid())
   })
@@ -165,7 +179,7 @@ test "a grid may be spelled in any of the ways that the format allows" with scen
 test "warp matches the model" (sample: Sample) with scenarios {
   frames = sample.frames(2)
   with_tool(() => {
-    write_file("grid", file_text(sample.grid()))
+    write_grid(sample.grid())
     write_file("frames", frames[0] + frames[1])
     process = start_command("warp grid frames")
     expect process.wait_for_exit(1m) == 0
@@ -183,7 +197,7 @@ test "both commands report the model's peaks" (sample: Sample) with scenarios {
   ].map(((label, rows)) => "{label} {rows} {rows * sample.width}")
 
   with_tool(() => {
-    write_file("grid", file_text(sample.grid()))
+    write_grid(sample.grid())
     planned = run_command("plan grid").stdout
     expect planned.lines()[1..5].map(line => line.words().list().join(" ")) == expected
     expect run_command("warp grid", input: sample.frames(1)[0]).stderr
@@ -231,7 +245,7 @@ test "wherever the input ends, just the model's ready rows are out" (sample: Sam
   ready = model.timeline(sample.grid()).ready_after.count(newest => newest < received / row_size)
   expected = frames.flat_map(each => model.warp(sample.grid(), each))
   with_tool(() => {
-    write_file("grid", file_text(sample.grid()))
+    write_grid(sample.grid())
     write_file("frames", frames[0] + frames[1][..received])
     process = start_command("warp grid frames")
     expect process.wait_for_exit(1m) == if received == 0 { 0 } else { 2 }
@@ -288,7 +302,7 @@ test "the model's peaks are the lowest limit that's accepted" (sample: Sample, c
     with scenarios {
   with_tool(() => {
     var limit = model.timeline(sample.grid()).peak_rows
-    write_file("grid", file_text(sample.grid()))
+    write_grid(sample.grid())
     expect exit_codes_within(limit) == [0, 0]
 
     limit[Int(color)] -= 1
@@ -323,7 +337,7 @@ test "a paced plan counts the rows of two frames, and reports its delay" with sc
     """
 
   with_tool(() => {
-    expect run_command("plan flip --delay 4") == CommandResult { stdout: expected }
+    expect run_command("plan mixed --delay 4") == CommandResult { stdout: expected }
     expect run_command("plan shift --delay least --blanking 32768")
       == CommandResult { stdout: shift_report + "delay 2 (least 2), blanking 32768\n" }
   })
@@ -331,8 +345,8 @@ test "a paced plan counts the rows of two frames, and reports its delay" with sc
 
 test "paced peaks may exceed a frame" with scenarios {
   with_tool(() => {
-    write_file("pixel", "frame 1 1\ncell 1 1\n" + "0 0  0 0  0 0\n".repeat(4))
-    expect run_command("plan pixel --delay 1").stdout.contains("\n200.00% of a 1x1 frame\n")
+    write_grid(identity_grid(1, 1))
+    expect run_command("plan grid --delay 1").stdout.contains("\n200.00% of a 1x1 frame\n")
   })
 }
 
@@ -381,12 +395,12 @@ test "a malformed pace is a usage error" with scenarios {
 test "at a pace, the limit is on the peaks of an endless run" with scenarios {
   with_tool(() => {
     expect run_command(
-      "warp flip --delay least --blanking 2 --max-rows 1,4,4",
+      "warp mixed --delay least --blanking 2 --max-rows 1,4,4",
       input: "Aa0Bb1Cc2Dd3",
     ) == failure(1, "the grid needs more rows than allowed: 2 of red (limit 1)")
 
     outcome = run_command(
-      "warp flip --delay least --max-rows 2,4,4",
+      "warp mixed --delay least --max-rows 2,4,4",
       input: "Aa0Bb1Cc2Dd3Ww6Xx7Yy8Zz9Kk4Ll5Mm4Nn5",
     )
     expect outcome.exit_code == 0 and outcome.stdout == "Ad0Ac1Ab2Aa3Wz6Wy7Wx8Ww9Kn4Km5Kl4Kk5"
@@ -400,7 +414,7 @@ test "at a pace, both commands report the model's peaks" (sample: Sample, slack:
   options = "grid --delay {delay} --blanking {blanking}"
   frames = sample.frames(2)
   with_tool(() => {
-    write_file("grid", file_text(grid))
+    write_grid(grid)
     planned = run_command("plan {options}").stdout
     expect peaks_in(planned.lines()[1..4]) == model.paced_run(grid, delay, blanking, 3).peak_rows
     expect planned.lines()[6..]
@@ -460,7 +474,7 @@ test "wherever paced input ends, its last frame gives just the rows that were du
   due = max(received / row_size - delay, 0)
   expected = frames.flat_map(each => model.warp(sample.grid(), each))
   with_tool(() => {
-    write_file("grid", file_text(sample.grid()))
+    write_grid(sample.grid())
     write_file("frames", (frames[0] + frames[1] + frames[2])[..end])
     process = start_command("warp grid frames --delay {delay} --blanking {blanking}")
     expect process.wait_for_exit(1m) == if received == 0 { 0 } else { 2 }
@@ -478,23 +492,17 @@ test "a refresh rate adds the latency to both reports" with scenarios {
   })
 }
 
-const same_grid = "frame 2 4\ncell 2 4\n0 0 0 0 0 0\n2 0 2 0 2 0\n0 4 0 4 0 4\n2 4 2 4 2 4"
-
-const upside_down_grid =
-  "frame 1 4\ncell 1 4\n0 3 0 3 0 3\n1 3 1 3 1 3\n0 -1 0 -1 0 -1\n1 -1 1 -1 1 -1"
-
 test "--pad completes a frame from its last whole row" with scenarios {
   with_tool(() => {
-    write_file("same", same_grid)
-    peaks = run_command("plan same").stdout
-    expect run_command("warp same " + each("--pad", "--pad --pad"), input: "abcdef")
+    peaks = run_command("plan identity").stdout
+    expect run_command("warp identity " + each("--pad", "--pad --pad"), input: "abcdef")
       == CommandResult {
         stdout: "abcdefabcdefabcdefabcdef",
         stderr: "warped 1 frame\n{peaks}padded 3 rows\n",
       }
 
     write_file("capture", "abcdefghijklmnopqrstuvwxABCDEFGHIJKLMNOPQRSTUV")
-    expect run_command("warp same capture --pad") == CommandResult {
+    expect run_command("warp identity capture --pad") == CommandResult {
       stdout: "abcdefghijklmnopqrstuvwxABCDEFGHIJKLMNOPQRMNOPQR",
       stderr: "warped 2 frames\n{peaks}padded 1 row\n",
     }
@@ -512,9 +520,8 @@ test "added rows are warped and counted like any others" with scenarios {
 
 test "the line on padding comes after the latency" with scenarios {
   with_tool(() => {
-    write_file("grid", upside_down_grid)
     outcome = run_command(
-      "warp grid --pad --delay least --blanking 1 --refresh 100",
+      "warp upside_down --pad --delay least --blanking 1 --refresh 100",
       input: "abcdefghijklABCDEF",
     )
     expect outcome.exit_code == 0 and outcome.stdout == "jklghidefabcDEFDEFDEFABC"
@@ -534,11 +541,10 @@ test "a row that's never sampled can still be repeated" with scenarios {
 test "--pad changes nothing for empty input or whole frames" with scenarios {
   count = each(0, 1, 2)
   with_tool(() => {
-    write_file("grid", upside_down_grid)
     write_file("frames", "abcdefghijkl".repeat(count))
-    outcome = run_command("warp grid frames --pad")
+    outcome = run_command("warp upside_down frames --pad")
     expect outcome.exit_code == 0 and outcome.stdout == "jklghidefabc".repeat(count)
-    expect outcome == run_command("warp grid frames")
+    expect outcome == run_command("warp upside_down frames")
   })
 }
 
@@ -556,8 +562,7 @@ test "a frame with no whole row isn't padded, even from the frame before" with s
 test "one byte after a whole frame fails, with or without --pad" with scenarios {
   whole = "abcdefghijklmnopqrstuvwx"
   with_tool(() => {
-    write_file("same", same_grid)
-    expect run_command("warp same" + each("", " --pad"), input: whole + "A")
+    expect run_command("warp identity" + each("", " --pad"), input: whole + "A")
       == CommandResult { ..failure(2, "the last frame has only 1 of its 24 bytes"), stdout: whole }
   })
 }
@@ -605,7 +610,7 @@ test "wherever the input ends, --pad gives what the model's padded input would" 
   input = frames[..Int(cut) % frames.size]
   start = input.size - input.size % frame_size
   with_tool(() => {
-    write_file("grid", file_text(grid))
+    write_grid(grid)
     plain = warp_bytes(options, input)
     padded = warp_bytes("{options} --pad", input)
     expect padded.frames.starts_with(plain.frames)
@@ -632,7 +637,7 @@ fn interrupted_warp(options: Str, input: [u8]) -> HostProcess {
 
 test "after Ctrl-C, --pad takes what the capture still writes, and pads it" with scenarios {
   with_tool(() => {
-    write_file("grid", same_grid)
+    write_grid(identity_grid(2, 4))
     process = interrupted_warp(" --pad", "abcdefgh")
     process.type_bytes("ijkl")
     process.close_input()
@@ -646,7 +651,7 @@ test "after Ctrl-C, --pad takes what the capture still writes, and pads it" with
 
 test "after Ctrl-C, a frame with no whole row fails as usual" with scenarios {
   with_tool(() => {
-    write_file("grid", same_grid)
+    write_grid(identity_grid(2, 4))
     process = interrupted_warp(" --pad", "abcd")
     process.close_input()
     expect outcome_of(process) == Outcome {
@@ -660,7 +665,7 @@ test "after Ctrl-C, a frame with no whole row fails as usual" with scenarios {
 test "the second Ctrl-C stops warp with --pad, and the first does without it" with scenarios {
   pad = each(false, true)
   with_tool(() => {
-    write_file("grid", same_grid)
+    write_grid(identity_grid(2, 4))
     process = interrupted_warp(if pad { " --pad" } else { "" }, "abcdef")
     if pad {
       expect process.wait_for_exit(1s) is none
@@ -683,7 +688,7 @@ test "wherever it comes, one Ctrl-C changes nothing for --pad on a pipe" (
   input = frames[..Int(cut) % frames.size]
   pressed_at = Int(press) % (input.size + 1)
   with_tool(() => {
-    write_file("grid", file_text(sample.grid()))
+    write_grid(sample.grid())
     process = interrupted_warp(options, input[..pressed_at])
     if is_slow_to_stop { _ = tasks.sleep(24h) }
     process.type_bytes(input[pressed_at..])
@@ -695,17 +700,11 @@ test "wherever it comes, one Ctrl-C changes nothing for --pad on a pipe" (
 test "after Ctrl-C, other signals stop warp --pad, with nothing padded or reported" with scenarios {
   (signal, exit_code) = each((SignalKind.hup, 129), (SignalKind.quit, 131), (SignalKind.term, 143))
   with_tool(() => {
-    write_file("grid", same_grid)
+    write_grid(identity_grid(2, 4))
     process = interrupted_warp(" --pad", "abcdef")
     process.signal(signal)
     expect outcome_of(process) == Outcome { exit_code, frames: "abcdef".bytes, report: "" }
   })
-}
-
-// Red and green stay where they are, and blue moves up by some rows.
-fn tall_grid(width: Int, height: Int, blue_shift: Int = 0) -> Text {
-  size = extent(width, height)
-  file_text(grid_of(size, size, (color, x, y) => pixel(x, y + [0, 0, blue_shift][color])))
 }
 
 test "a half goes up in plan's percentage" with scenarios {
@@ -719,7 +718,9 @@ test "a half goes up in plan's percentage" with scenarios {
   )
 
   with_tool(() => {
-    write_file("grid", tall_grid(width, height, blue_shift))
+    write_grid(
+      one_cell_grid(width, height, (color, x, y) => pixel(x, y + [0, 0, blue_shift][color]))
+    )
     outcome = run_command("plan grid{options}")
     expect outcome.exit_code == 0
     expect outcome.stdout.lines()[5] == "{percent}% of a {width}x{height} frame"
@@ -728,7 +729,7 @@ test "a half goes up in plan's percentage" with scenarios {
 
 test "a half goes up in warp's percentage" with scenarios {
   with_tool(() => {
-    write_file("grid", tall_grid(1, 4000))
+    write_grid(identity_grid(1, 4000))
     outcome = run_command("warp grid --pad --delay 2", input: "abc")
     expect outcome.exit_code == 0 and outcome.stdout == "abc".repeat(4000)
     expect outcome.stderr.lines()[6] == "0.08% of a 1x4000 frame"
@@ -741,22 +742,12 @@ test "each color is blended across a row, and with black past its edges" with sc
   })
 
   with_tool(() => {
-    write_file("grid", file_text(grid))
+    write_grid(grid)
     outcome = run_command("warp grid -", input: "AaKDdNGgQBbLEeOHhRCcMFfPIiS")
     expect outcome.exit_code == 0 and outcome.stdout == `!aLCdOFg=!bMDePGh>"cNEfQHi>`
     expect outcome.stderr.starts_with("warped 1 frame\n")
   })
 }
-
-// Red takes every other row, green always blends rows 1 and 2, and blue lies beside the frame.
-const sparse_grid = """
-  frame 1 4
-  cell 1 4
-  0 0  0 1.5  5 0
-  1 0  1 1.5  6 0
-  0 8  0 1.5  5 4
-  1 8  1 1.5  6 4
-  """
 
 test "the schedule leaves out the rows that a color never samples" with scenarios {
   header = "output_row,after_source_row,discard_red,discard_green,discard_blue\n"
@@ -796,8 +787,7 @@ test "with no input, --pad adds nothing and no row is held" with scenarios {
     """
 
   with_tool(() => {
-    write_file("same", same_grid)
-    expect run_command("warp same --pad") == CommandResult { stderr: expected }
+    expect run_command("warp identity --pad") == CommandResult { stderr: expected }
   })
 }
 
@@ -813,8 +803,7 @@ test "a bad line's number counts comments and blanks, and comes before a bad del
 
 test "frames that are missing are explained with --pad too" with scenarios {
   with_tool(() => {
-    write_file("same", same_grid)
-    expect run_command("warp same gone --pad", input: "abcdef")
+    expect run_command("warp identity gone --pad", input: "abcdef")
       == failure(2, "gone: no such file or folder")
   })
 }
@@ -823,8 +812,7 @@ test "--blanking and --refresh need --delay" with scenarios {
   command = each("plan", "warp")
   (option, value) = each(("--blanking", 0), ("--refresh", 90))
   with_tool(() => {
-    write_file("same", same_grid)
-    expect run_command("{command} same {option} {value}", input: frame)
+    expect run_command("{command} identity {option} {value}", input: frame)
       == failure(2, "{option} needs --delay (see --help)")
   })
 }

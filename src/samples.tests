@@ -18,6 +18,15 @@ pub fn grid_of(frame: Extent, cell: Extent, source: fn(Int, Int, Int) -> Point) 
   Grid { frame, cell, nodes }
 }
 
+// Makes a grid whose one cell is the whole frame.
+pub fn one_cell_grid(width: Int, height: Int, source: fn(Int, Int, Int) -> Point) -> Grid {
+  grid_of(extent(width, height), extent(width, height), source)
+}
+
+pub fn identity_grid(width: Int, height: Int) -> Grid {
+  one_cell_grid(width, height, (_, x, y) => pixel(x, y))
+}
+
 pub fn extent(width: Int, height: Int) -> Extent { Extent { width, height } }
 pub fn pixel(x: Int, y: Int) -> Point { Point { x: x * 256, y: y * 256 } }
 
