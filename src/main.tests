@@ -81,6 +81,40 @@ fn with_tool(scene: fn()) {
 
 fn write_grid(grid: Grid) { write_file("grid", file_text(grid)) }
 
+// Returns frames as a CommandResult's stdout, with one character for each byte, so that none is
+// lost. run_command gives the same for ASCII, and warp_bytes or result_of for any bytes.
+fn as_text(frames: [u8]) -> Text {
+  var text = ""
+  for byte in frames { text.push_char(Char(byte)) }
+  text
+}
+
+fn result_of(process: HostProcess) -> CommandResult {
+  CommandResult {
+    exit_code: process.wait_for_exit(1m) else panic("the command is still running"),
+    stdout: as_text(process.stdout_bytes()),
+    stderr: process.stderr(),
+  }
+}
+
+// Warps a file of these bytes, by the grid that write_grid wrote.
+fn warp_bytes(input: [u8], options: Str = "") -> CommandResult {
+  write_file("frames", input)
+  result_of(start_command("warp grid frames {options}"))
+}
+
+fn pace_options(pace: Pace?) -> Text {
+  pace.map(it => "--delay {it.delay} --blanking {it.blanking}") else ""
+}
+
+// Checks the four lines of either command's table.
+fn expect_peaks(text: Str, peaks: [Int; 3], width: Int) {
+  expected = [("red", peaks[0]), ("green", peaks[1]), ("blue", peaks[2]), ("total", peaks.sum())]
+  first = if text.starts_with("warped") { 2 } else { 1 }
+  expect text.lines()[first..first + 4].map(line => line.words().list().join(" "))
+    == expected.map(((label, rows)) => "{label} {rows} {rows * width}")
+}
+
 fn failure(exit_code: Int, message: Str) -> CommandResult {
   CommandResult { exit_code, stderr: "prewarp: {message}\n" }
 }
@@ -143,7 +177,7 @@ test "warp reads a file or standard input, and reports its peak" with scenarios 
   with_tool(() => {
     write_file("two", frame + frame)
     expected = CommandResult {
-      stdout: (shifted_frame + shifted_frame).utf8_lossy(),
+      stdout: as_text(shifted_frame + shifted_frame),
       stderr: "warped 2 frames\n{shift_report}",
     }
 
@@ -169,10 +203,8 @@ test "a grid may be spelled in any of the ways that the format allows" with scen
 
   with_tool(() => {
     write_file("grid", lines.join(each("\n", "\r\n")))
-    expect run_command("warp grid --max-rows 3,3,1", input: frame) == CommandResult {
-      stdout: shifted_frame.utf8_lossy(),
-      stderr: "warped 1 frame\n{shift_report}",
-    }
+    expect run_command("warp grid --max-rows 3,3,1", input: frame)
+      == CommandResult { stdout: as_text(shifted_frame), stderr: "warped 1 frame\n{shift_report}" }
   })
 }
 
@@ -180,26 +212,17 @@ test "warp matches the model" (sample: Sample) with scenarios {
   frames = sample.frames(2)
   with_tool(() => {
     write_grid(sample.grid())
-    write_file("frames", frames[0] + frames[1])
-    process = start_command("warp grid frames")
-    expect process.wait_for_exit(1m) == 0
-    expect process.stdout_bytes() == frames.flat_map(each => model.warp(sample.grid(), each))
+    outcome = warp_bytes(frames.flatten())
+    expect outcome.exit_code == 0
+    expect outcome.stdout == as_text(frames.flat_map(each => model.warp(sample.grid(), each)))
   })
 }
 
 test "both commands report the model's peaks" (sample: Sample) with scenarios {
-  peaks = model.timeline(sample.grid()).peak_rows
-  expected = [
-    ("red", peaks[0]),
-    ("green", peaks[1]),
-    ("blue", peaks[2]),
-    ("total", peaks.sum()),
-  ].map(((label, rows)) => "{label} {rows} {rows * sample.width}")
-
   with_tool(() => {
     write_grid(sample.grid())
     planned = run_command("plan grid").stdout
-    expect planned.lines()[1..5].map(line => line.words().list().join(" ")) == expected
+    expect_peaks(planned, model.timeline(sample.grid()).peak_rows, sample.width)
     expect run_command("warp grid", input: sample.frames(1)[0]).stderr
       == "warped 1 frame\n{planned}"
   })
@@ -232,24 +255,21 @@ test "a frame that's cut short is an error, after the rows that were ready" with
   with_tool(() => {
     expect run_command("warp shift", input: frame + frame[..received]) == CommandResult {
       ..failure(2, "the last frame has only {received} of its 24 bytes"),
-      stdout: (shifted_frame + shifted_frame[..written]).utf8_lossy(),
+      stdout: as_text(shifted_frame + shifted_frame[..written]),
     }
   })
 }
 
 test "wherever the input ends, just the model's ready rows are out" (sample: Sample, cut: u16)
     with scenarios {
-  frames = sample.frames(2)
-  (frame_size, row_size) = (frames[0].size, 3 * sample.width)
-  received = Int(cut) % frame_size
-  ready = model.timeline(sample.grid()).ready_after.count(newest => newest < received / row_size)
-  expected = frames.flat_map(each => model.warp(sample.grid(), each))
+  capture = sample.capture(cut, min_frames: 1)
+  ready =
+    model.timeline(sample.grid()).ready_after.count(newest => newest < capture.rows_received())
   with_tool(() => {
     write_grid(sample.grid())
-    write_file("frames", frames[0] + frames[1][..received])
-    process = start_command("warp grid frames")
-    expect process.wait_for_exit(1m) == if received == 0 { 0 } else { 2 }
-    expect process.stdout_bytes() == expected[..frame_size + ready * row_size]
+    outcome = warp_bytes(capture.input())
+    expect outcome.exit_code == if capture.received == 0 { 0 } else { 2 }
+    expect outcome.stdout == as_text(capture.model_output(ready))
   })
 }
 
@@ -267,7 +287,7 @@ test "a report that's lost is an error, after all of the frames" with scenarios 
     Stderr.write.answer_next(:failed(:full))
     expect run_command("warp shift", input: frame) == CommandResult {
       ..failure(101, "the output is incomplete: standard error: the disk is full"),
-      stdout: shifted_frame.utf8_lossy(),
+      stdout: as_text(shifted_frame),
     }
   })
 }
@@ -291,10 +311,8 @@ test "a grid that just fits is accepted" with scenarios {
   limit = each("3", "3,3,1", "1 --max-rows 3")
   with_tool(() => {
     expect run_command("plan shift --max-rows {limit}") == CommandResult { stdout: shift_report }
-    expect run_command("warp shift --max-rows {limit}", input: frame) == CommandResult {
-      stdout: shifted_frame.utf8_lossy(),
-      stderr: "warped 1 frame\n{shift_report}",
-    }
+    expect run_command("warp shift --max-rows {limit}", input: frame)
+      == CommandResult { stdout: as_text(shifted_frame), stderr: "warped 1 frame\n{shift_report}" }
   })
 }
 
@@ -410,24 +428,23 @@ test "at a pace, the limit is on the peaks of an endless run" with scenarios {
 test "at a pace, both commands report the model's peaks" (sample: Sample, slack: Slack)
     with scenarios {
   grid = sample.grid()
-  Pace { delay, blanking, .. } = slack.pace(grid)
-  options = "grid --delay {delay} --blanking {blanking}"
+  pace = slack.pace(grid)
+  Pace { delay, blanking, .. } = pace
+  options = pace_options(pace)
   frames = sample.frames(2)
   with_tool(() => {
     write_grid(grid)
-    planned = run_command("plan {options}").stdout
-    expect peaks_in(planned.lines()[1..4]) == model.paced_run(grid, delay, blanking, 3).peak_rows
+    planned = run_command("plan grid {options}").stdout
+    expect_peaks(planned, model.paced_run(grid, delay, blanking, 3).peak_rows, sample.width)
     expect planned.lines()[6..]
       == ["delay {delay} (least {model.least_delay(grid)}), blanking {blanking}"]
-    expect run_command("warp {options}", input: frames[0] + frames[1]).stderr
+    expect run_command("warp grid {options}", input: frames[0] + frames[1]).stderr
       == "warped 2 frames\n{planned}"
 
-    alone = run_command("warp {options}", input: frames[0]).stderr
-    expect peaks_in(alone.lines()[2..5]) == model.paced_run(grid, delay, blanking, 1).peak_rows
+    alone = run_command("warp grid {options}", input: frames[0]).stderr
+    expect_peaks(alone, model.paced_run(grid, delay, blanking, 1).peak_rows, sample.width)
   })
 }
-
-fn peaks_in(lines: [Str]) -> List<Int> { lines.filter_map(line => line.words().list()[1].to_int()) }
 
 test "while warp waits for a row, just those due before its tick are out" with scenarios {
   (delay, blanking) = (each(2, 4), each(0, 1, 9))
@@ -466,19 +483,14 @@ test "wherever paced input ends, its last frame gives just the rows that were du
   slack: Slack,
   cut: u16,
 ) with scenarios {
-  Pace { delay, blanking, .. } = slack.pace(sample.grid())
-  frames = sample.frames(3)
-  (frame_size, row_size) = (frames[0].size, 3 * sample.width)
-  end = Int(cut) % (3 * frame_size)
-  received = end % frame_size
-  due = max(received / row_size - delay, 0)
-  expected = frames.flat_map(each => model.warp(sample.grid(), each))
+  pace = slack.pace(sample.grid())
+  capture = sample.capture(cut)
+  due = max(capture.rows_received() - pace.delay, 0)
   with_tool(() => {
     write_grid(sample.grid())
-    write_file("frames", (frames[0] + frames[1] + frames[2])[..end])
-    process = start_command("warp grid frames --delay {delay} --blanking {blanking}")
-    expect process.wait_for_exit(1m) == if received == 0 { 0 } else { 2 }
-    expect process.stdout_bytes() == expected[..end - received + due * row_size]
+    outcome = warp_bytes(capture.input(), pace_options(pace))
+    expect outcome.exit_code == if capture.received == 0 { 0 } else { 2 }
+    expect outcome.stdout == as_text(capture.model_output(due))
   })
 }
 
@@ -488,7 +500,7 @@ test "a refresh rate adds the latency to both reports" with scenarios {
   with_tool(() => {
     expect run_command("plan {options}") == CommandResult { stdout: expected }
     expect run_command("warp {options}", input: frame)
-      == CommandResult { stdout: shifted_frame.utf8_lossy(), stderr: "warped 1 frame\n{expected}" }
+      == CommandResult { stdout: as_text(shifted_frame), stderr: "warped 1 frame\n{expected}" }
   })
 }
 
@@ -554,7 +566,7 @@ test "a frame with no whole row isn't padded, even from the frame before" with s
     expect run_command("warp shift --pad" + each("", " --delay 4"), input: concat([before, "abcd"]))
       == CommandResult {
         ..failure(2, "the last frame has only 4 of its 24 bytes"),
-        stdout: written.utf8_lossy(),
+        stdout: as_text(written),
       }
   })
 }
@@ -578,48 +590,26 @@ test "--pad is only for warp, and takes no value" with scenarios {
   })
 }
 
-data Outcome { exit_code: Int?, frames: List<u8>, report: Text }
-
-fn warp_bytes(options: Str, input: [u8]) -> Outcome {
-  write_file("frames", input)
-  outcome_of(start_command("warp grid frames{options}"))
-}
-
-fn outcome_of(process: HostProcess) -> Outcome {
-  Outcome {
-    exit_code: process.wait_for_exit(1m),
-    frames: process.stdout_bytes(),
-    report: process.stderr(),
-  }
-}
-
-fn pace_options(sample: Sample, slack: Slack?) -> Text {
-  pace = slack.map(it => it.pace(sample.grid()))
-  pace.map(it => " --delay {it.delay} --blanking {it.blanking}") else ""
-}
-
 test "wherever the input ends, --pad gives what the model's padded input would" (
   sample: Sample,
   slack: Slack?,
   cut: u16,
 ) with scenarios {
-  grid = sample.grid()
-  options = pace_options(sample, slack)
-  frames = sample.frames(3).flat_map(each => each)
-  (frame_size, row_size) = (frames.size / 3, 3 * sample.width)
-  input = frames[..Int(cut) % frames.size]
-  start = input.size - input.size % frame_size
+  options = pace_options(slack.map(it => it.pace(sample.grid())))
+  capture = sample.capture(cut)
   with_tool(() => {
-    write_grid(grid)
-    plain = warp_bytes(options, input)
-    padded = warp_bytes("{options} --pad", input)
-    expect padded.frames.starts_with(plain.frames)
+    write_grid(sample.grid())
+    plain = warp_bytes(capture.input(), options)
+    padded = warp_bytes(capture.input(), "{options} --pad")
+    expect padded.stdout.starts_with(plain.stdout)
 
-    if model.padded_frame(grid, input[start..]) is some(last_frame) {
-      whole = warp_bytes(options, input[..start] + last_frame)
-      added = sample.height - (input.size - start) / row_size
-      expect padded.exit_code == 0 and padded.frames == whole.frames
-      expect padded.report == "{whole.report}padded {added.with_noun("row")}\n"
+    if model.padded_frame(sample.grid(), capture.short_frame()) is some(last_frame) {
+      whole = warp_bytes(capture.whole_frames.flatten() + last_frame, options)
+      added = sample.height - capture.rows_received()
+      expect padded == CommandResult {
+        stdout: whole.stdout,
+        stderr: "{whole.stderr}padded {added.with_noun("row")}\n",
+      }
     } else {
       expect padded == plain
     }
@@ -628,7 +618,7 @@ test "wherever the input ends, --pad gives what the model's padded input would" 
 
 // Starts warp on a pipe that stays open, gives it some input, and presses Ctrl-C.
 fn interrupted_warp(options: Str, input: [u8]) -> HostProcess {
-  process = start_command("warp grid{options}")
+  process = start_command("warp grid {options}")
   process.type_bytes(input)
   _ = tasks.sleep(1s)
   process.signal(:int)
@@ -638,13 +628,12 @@ fn interrupted_warp(options: Str, input: [u8]) -> HostProcess {
 test "after Ctrl-C, --pad takes what the capture still writes, and pads it" with scenarios {
   with_tool(() => {
     write_grid(identity_grid(2, 4))
-    process = interrupted_warp(" --pad", "abcdefgh")
+    process = interrupted_warp("--pad", "abcdefgh")
     process.type_bytes("ijkl")
     process.close_input()
-    expect outcome_of(process) == Outcome {
-      exit_code: 0,
-      frames: "abcdefghijklghijklghijkl".bytes,
-      report: "warped 1 frame\n{run_command("plan grid").stdout}padded 2 rows\n",
+    expect result_of(process) == CommandResult {
+      stdout: "abcdefghijklghijklghijkl",
+      stderr: "warped 1 frame\n{run_command("plan grid").stdout}padded 2 rows\n",
     }
   })
 }
@@ -652,13 +641,9 @@ test "after Ctrl-C, --pad takes what the capture still writes, and pads it" with
 test "after Ctrl-C, a frame with no whole row fails as usual" with scenarios {
   with_tool(() => {
     write_grid(identity_grid(2, 4))
-    process = interrupted_warp(" --pad", "abcd")
+    process = interrupted_warp("--pad", "abcd")
     process.close_input()
-    expect outcome_of(process) == Outcome {
-      exit_code: 2,
-      frames: [],
-      report: "prewarp: the last frame has only 4 of its 24 bytes\n",
-    }
+    expect result_of(process) == failure(2, "the last frame has only 4 of its 24 bytes")
   })
 }
 
@@ -666,13 +651,13 @@ test "the second Ctrl-C stops warp with --pad, and the first does without it" wi
   pad = each(false, true)
   with_tool(() => {
     write_grid(identity_grid(2, 4))
-    process = interrupted_warp(if pad { " --pad" } else { "" }, "abcdef")
+    process = interrupted_warp(if pad { "--pad" } else { "" }, "abcdef")
     if pad {
       expect process.wait_for_exit(1s) is none
       process.signal(:int)
     }
 
-    expect outcome_of(process) == Outcome { exit_code: 130, frames: "abcdef".bytes, report: "" }
+    expect result_of(process) == CommandResult { exit_code: 130, stdout: "abcdef" }
   })
 }
 
@@ -683,9 +668,8 @@ test "wherever it comes, one Ctrl-C changes nothing for --pad on a pipe" (
   press: u16,
   is_slow_to_stop: Bool,
 ) with scenarios {
-  options = pace_options(sample, slack) + " --pad"
-  frames = sample.frames(3).flat_map(each => each)
-  input = frames[..Int(cut) % frames.size]
+  options = pace_options(slack.map(it => it.pace(sample.grid()))) + " --pad"
+  input = sample.capture(cut).input()
   pressed_at = Int(press) % (input.size + 1)
   with_tool(() => {
     write_grid(sample.grid())
@@ -693,7 +677,7 @@ test "wherever it comes, one Ctrl-C changes nothing for --pad on a pipe" (
     if is_slow_to_stop { _ = tasks.sleep(24h) }
     process.type_bytes(input[pressed_at..])
     process.close_input()
-    expect outcome_of(process) == warp_bytes(options, input)
+    expect result_of(process) == warp_bytes(input, options)
   })
 }
 
@@ -701,9 +685,9 @@ test "after Ctrl-C, other signals stop warp --pad, with nothing padded or report
   (signal, exit_code) = each((SignalKind.hup, 129), (SignalKind.quit, 131), (SignalKind.term, 143))
   with_tool(() => {
     write_grid(identity_grid(2, 4))
-    process = interrupted_warp(" --pad", "abcdef")
+    process = interrupted_warp("--pad", "abcdef")
     process.signal(signal)
-    expect outcome_of(process) == Outcome { exit_code, frames: "abcdef".bytes, report: "" }
+    expect result_of(process) == CommandResult { exit_code, stdout: "abcdef" }
   })
 }
 

@@ -93,3 +93,34 @@ pub fn Sample.frames(self, count: Size) -> List<List<u8>> {
   var rng = random.new(@seed)
   List.filled_by(count, _ => rng.bytes(@width * @height * 3))
 }
+
+// Input that may stop anywhere in its last frame.
+pub data Capture {
+  grid: Grid,
+  whole_frames: List<List<u8>>,
+  last_frame: List<u8>,  // as it would have been in full
+  received: Size,        // how many of its bytes arrived
+}
+
+// Cuts three frames of noise short, somewhere after the first min_frames.
+pub fn Sample.capture(self, cut: u16, min_frames: Size = 0) -> Capture {
+  frames = @frames(3)
+  size = frames[0].size
+  count = min_frames + Int(cut) / size % (frames.size - min_frames)
+  Capture {
+    grid: @grid(),
+    whole_frames: frames[..count],
+    last_frame: frames[count],
+    received: Int(cut) % size,
+  }
+}
+
+pub fn Capture.short_frame(self) -> [u8] { @last_frame[..@received] }
+pub fn Capture.input(self) -> List<u8> { @whole_frames.flatten() + @short_frame() }
+pub fn Capture.rows_received(self) -> Int { @received / (3 * @grid.frame.width) }
+
+// Returns the model's output for the whole frames, and for the first rows of the last one.
+pub fn Capture.model_output(self, last_rows: Int) -> List<u8> {
+  @whole_frames.flat_map(frame => model.warp(@grid, frame))
+    + model.warp(@grid, @last_frame)[..last_rows * 3 * @grid.frame.width]
+}
