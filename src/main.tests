@@ -1,4 +1,4 @@
-// These tests run the real main on a simulated machine.
+// Grids and helpers for the tests in end_to_end/, which run the real main on a simulated machine.
 import tasks
 import unix { SignalKind }
 import server/scenarios {
@@ -10,7 +10,7 @@ import ./picture { Point }
 import ./samples { Sample, Slack, extent, file_text, grid_of, identity_grid, one_cell_grid, pixel }
 
 // Red stays where it is, green moves up half a row, and blue moves up two rows.
-const shift_grid = """
+pub const shift_grid = """
   frame 2 4
   cell 2 4
   0 0  0 0.5  0 2
@@ -39,7 +39,7 @@ const sparse_grid = """
   1 8  1 1.5  6 4
   """
 
-const shift_report = """
+pub const shift_report = """
   color  peak rows       bytes
   red            3           6
   green          3           6
@@ -49,21 +49,21 @@ const shift_report = """
 
   """
 
-const frame: List<u8> = [
+pub const frame: List<u8> = [
   10, 20, 30, 11, 21, 31,
   40, 50, 60, 41, 51, 61,
   70, 80, 90, 71, 81, 91,
   100, 110, 120, 101, 111, 121,
 ]
 
-const shifted_frame: List<u8> = [
+pub const shifted_frame: List<u8> = [
   10, 35, 90, 11, 36, 91,
   40, 65, 120, 41, 66, 121,
   70, 95, 0, 71, 96, 0,
   100, 55, 0, 101, 56, 0,
 ]
 
-fn with_tool(scene: fn()) {
+pub fn with_tool(scene: fn()) {
   scenarios.run(
     main,
     autostart: false,
@@ -79,11 +79,11 @@ fn with_tool(scene: fn()) {
   )
 }
 
-fn write_grid(grid: Grid) { write_file("grid", file_text(grid)) }
+pub fn write_grid(grid: Grid) { write_file("grid", file_text(grid)) }
 
 // Returns frames as a CommandResult's stdout, with one character for each byte, so that none is
 // lost. run_command gives the same for ASCII, and warp_bytes or result_of for any bytes.
-fn as_text(frames: [u8]) -> Text {
+pub fn as_text(frames: [u8]) -> Text {
   var text = ""
   for byte in frames { text.push_char(Char(byte)) }
   text
@@ -115,7 +115,7 @@ fn expect_peaks(text: Str, peaks: [Int; 3], width: Int) {
     == expected.map(((label, rows)) => "{label} {rows} {rows * width}")
 }
 
-fn failure(exit_code: Int, message: Str) -> CommandResult {
+pub fn failure(exit_code: Int, message: Str) -> CommandResult {
   CommandResult { exit_code, stderr: "prewarp: {message}\n" }
 }
 
@@ -144,35 +144,6 @@ test "the schedule matches the model's" (sample: Sample) with scenarios {
   })
 }
 
-test "a grid that's missing or malformed is explained" with scenarios {
-  with_tool(() => {
-    expect run_command("plan gone") == failure(2, "gone: no such file or folder")
-    write_file("latin", concat(["# 90", [0xb0], "\n", shift_grid]))
-    expect run_command("plan latin") == failure(2, "latin: it isn't UTF-8 text")
-    expect run_command("plan bad")
-      == failure(2, "bad: line 2: expected 'cell WIDTH HEIGHT', with whole numbers from 1 to 32768")
-  })
-}
-
-test "a bad grid is explained before any output" with scenarios {
-  (text, message) = each(
-    (
-      "",
-      "the file ends too soon: expected 'frame WIDTH HEIGHT', with whole numbers from 1 to 32768",
-    ),
-    ("frame 3 1\ncell 2 2\n0 0 0 0 0 0", "expected 2 rows of 3 nodes, but found 1 in all"),
-    (
-      "frame 1 1\ncell 1 1\n0 0 0 0 0 1000000.001",
-      "line 3: expected x and y for red, green and blue: six numbers within 1000000 of 0",
-    ),
-  )
-
-  with_tool(() => {
-    write_file("grid", text)
-    expect run_command("warp grid", input: frame) == failure(2, "grid: {message}")
-  })
-}
-
 test "warp reads a file or standard input, and reports its peak" with scenarios {
   with_tool(() => {
     write_file("two", frame + frame)
@@ -185,26 +156,6 @@ test "warp reads a file or standard input, and reports its peak" with scenarios 
     expect run_command("warp shift", input: frame + frame) == expected
     expect run_command("warp shift -", input: frame + frame) == expected
     expect run_command("warp shift gone") == failure(2, "gone: no such file or folder")
-  })
-}
-
-// A long run damages this sample, so it has every part of the format.
-test "a grid may be spelled in any of the ways that the format allows" with scenarios {
-  lines = [
-    "\u{feff}# a 90\u{b0} lens",
-    "frame 2 4  # in pixels",
-    "cell\t2\t4",
-    "",
-    "0 -0      0.0 .5       0e9 2.",
-    "+2 0      2 5e-1       2 0.2E+1",
-    "0 004     0 4.500001   0 5.99999999999999999999#",
-    "2 4       2 4.5        2 6",
-  ]
-
-  with_tool(() => {
-    write_file("grid", lines.join(each("\n", "\r\n")))
-    expect run_command("warp grid --max-rows 3,3,1", input: frame)
-      == CommandResult { stdout: as_text(shifted_frame), stderr: "warped 1 frame\n{shift_report}" }
   })
 }
 
@@ -292,56 +243,6 @@ test "a report that's lost is an error, after all of the frames" with scenarios 
   })
 }
 
-test "a grid that needs too many rows is refused before any output" with scenarios {
-  command = each("plan", "warp")
-  (limit, needs) = each(
-    ("2", "3 of red (limit 2), 3 of green (limit 2)"),
-    ("2,3,1", "3 of red (limit 2)"),
-    ("3,2,1", "3 of green (limit 2)"),
-    ("3,3,0", "1 of blue (limit 0)"),
-  )
-
-  with_tool(() => {
-    expect run_command("{command} shift --max-rows {limit}", input: frame)
-      == failure(1, "the grid needs more rows than allowed: {needs}")
-  })
-}
-
-test "a grid that just fits is accepted" with scenarios {
-  limit = each("3", "3,3,1", "1 --max-rows 3")
-  with_tool(() => {
-    expect run_command("plan shift --max-rows {limit}") == CommandResult { stdout: shift_report }
-    expect run_command("warp shift --max-rows {limit}", input: frame)
-      == CommandResult { stdout: as_text(shifted_frame), stderr: "warped 1 frame\n{shift_report}" }
-  })
-}
-
-test "the model's peaks are the lowest limit that's accepted" (sample: Sample, color: Color)
-    with scenarios {
-  with_tool(() => {
-    var limit = model.timeline(sample.grid()).peak_rows
-    write_grid(sample.grid())
-    expect exit_codes_within(limit) == [0, 0]
-
-    limit[Int(color)] -= 1
-    if limit[Int(color)] >= 0 { expect exit_codes_within(limit) == [1, 1] }
-  })
-}
-
-fn exit_codes_within(limit: [Int]) -> List<Int> {
-  rows = limit.map(count => "{count}").join(",")
-  ["plan", "warp"].map(command => run_command("{command} grid --max-rows {rows}").exit_code)
-}
-
-test "a malformed limit is a usage error" with scenarios {
-  limit = each("", "-1", "3,3", "3,3,3,3", "3,,3", "many")
-  with_tool(() => {
-    outcome = run_command("warp shift --max-rows={limit}", input: frame)
-    expect outcome.exit_code == 2 and outcome.stdout == ""
-    expect outcome.stderr.contains("must be a number of rows")
-  })
-}
-
 test "a paced plan counts the rows of two frames, and reports its delay" with scenarios {
   expected = """
     color  peak rows       bytes
@@ -373,55 +274,6 @@ test "a paced schedule gives each row's tick" with scenarios {
   with_tool(() => {
     expect run_command("plan shift --delay 3 --schedule" + each("", " --blanking 7 --refresh 90"))
       == CommandResult { stdout: header + "0,3,0,0,2\n1,4,1,1,3\n2,5,2,2,\n3,6,3,3,\n" }
-  })
-}
-
-test "a delay that's too short or too long is refused before the rows are" with scenarios {
-  command = each("plan", "warp")
-  with_tool(() => {
-    expect run_command("{command} shift --delay 1 --max-rows 0", input: frame)
-      == failure(1, "the grid needs a delay of at least 2")
-    expect run_command("{command} shift --delay 5 --max-rows 0", input: frame)
-      == failure(2, "--delay can't be above the frame's height, which is 4")
-  })
-}
-
-test "a malformed pace is a usage error" with scenarios {
-  command = each("plan", "warp")
-  (options, blamed) = each(
-    ("--delay=", "--delay"),
-    ("--delay -1", "--delay"),
-    ("--delay 2.0", "--delay"),
-    ("--delay most", "--delay"),
-    ("--delay 99999999999999999999", "--delay"),
-    ("--delay 1 --blanking -1", "--blanking"),
-    ("--delay 2 --blanking 32769", "--blanking"),
-    ("--blanking 0", "--blanking needs --delay"),
-    ("--delay 2 --refresh 0", "--refresh"),
-    ("--delay 2 --refresh 1001", "--refresh"),
-    ("--delay 2 --refresh 59.94", "--refresh"),
-    ("--refresh 90", "--refresh needs --delay"),
-  )
-
-  with_tool(() => {
-    outcome = run_command("{command} shift {options}", input: frame)
-    expect outcome.exit_code == 2 and outcome.stdout == ""
-    expect outcome.stderr.contains(blamed)
-  })
-}
-
-test "at a pace, the limit is on the peaks of an endless run" with scenarios {
-  with_tool(() => {
-    expect run_command(
-      "warp mixed --delay least --blanking 2 --max-rows 1,4,4",
-      input: "Aa0Bb1Cc2Dd3",
-    ) == failure(1, "the grid needs more rows than allowed: 2 of red (limit 1)")
-
-    outcome = run_command(
-      "warp mixed --delay least --max-rows 2,4,4",
-      input: "Aa0Bb1Cc2Dd3Ww6Xx7Yy8Zz9Kk4Ll5Mm4Nn5",
-    )
-    expect outcome.exit_code == 0 and outcome.stdout == "Ad0Ac1Ab2Aa3Wz6Wy7Wx8Ww9Kn4Km5Kl4Kk5"
   })
 }
 
@@ -579,17 +431,6 @@ test "one byte after a whole frame fails, with or without --pad" with scenarios 
   })
 }
 
-test "--pad is only for warp, and takes no value" with scenarios {
-  with_tool(() => {
-    outcome = run_command(
-      each("plan shift --pad", "warp shift --pad=3", "warp shift --pad=true"),
-      input: frame,
-    )
-    expect outcome.exit_code == 2 and outcome.stdout == ""
-    expect outcome.stderr.contains("--pad")
-  })
-}
-
 test "wherever the input ends, --pad gives what the model's padded input would" (
   sample: Sample,
   slack: Slack?,
@@ -741,23 +582,6 @@ test "the schedule leaves out the rows that a color never samples" with scenario
   })
 }
 
-test "a color that samples nothing fits a limit of 0" with scenarios {
-  expected = """
-    color  peak rows       bytes
-    red            2           2
-    green          2           2
-    blue           0           0
-    total          4           4
-    33.33% of a 1x4 frame
-
-    """
-
-  with_tool(() => {
-    expect run_command("plan sparse --max-rows 0 --max-rows 2,2,0")
-      == CommandResult { stdout: expected }
-  })
-}
-
 test "with no input, --pad adds nothing and no row is held" with scenarios {
   expected = """
     warped 0 frames
@@ -775,70 +599,9 @@ test "with no input, --pad adds nothing and no row is held" with scenarios {
   })
 }
 
-test "a bad line's number counts comments and blanks, and comes before a bad delay" with scenarios {
-  with_tool(() => {
-    write_file("grid", "# a lens\r\nframe 2 4\r\ncell 2 4\r\n\r\n0 0 0 0 0 1000000.001\r\n")
-    expect run_command("plan grid --delay 5") == failure(
-      2,
-      "grid: line 5: expected x and y for red, green and blue: six numbers within 1000000 of 0",
-    )
-  })
-}
-
 test "frames that are missing are explained with --pad too" with scenarios {
   with_tool(() => {
     expect run_command("warp identity gone --pad", input: "abcdef")
       == failure(2, "gone: no such file or folder")
-  })
-}
-
-test "--blanking and --refresh need --delay" with scenarios {
-  command = each("plan", "warp")
-  (option, value) = each(("--blanking", 0), ("--refresh", 90))
-  with_tool(() => {
-    expect run_command("{command} identity {option} {value}", input: frame)
-      == failure(2, "{option} needs --delay (see --help)")
-  })
-}
-
-test "the help lists the commands, and each one's options" with scenarios {
-  commands = """
-    usage: prewarp COMMAND
-    Bends raw RGB frames row by row, to cancel a lens's distortion.
-      plan GRID           report how many source rows each color needs
-      warp GRID [FRAMES]  write warped frames to standard output, and a report to standard error
-      -h, --help
-
-    """
-
-  plan_start = """
-    usage: prewarp plan [options] GRID
-    report how many source rows each color needs
-      --max-rows ROWS  refuse a grid that needs more rows: N of each color, or R,G,B
-      --schedule       print instead, as CSV, when each row is written and discarded
-
-    """
-
-  warp_start = """
-    usage: prewarp warp [options] GRID [FRAMES]
-    write warped frames to standard output, and a report to standard error
-      FRAMES           raw 8-bit RGB, from standard input if it's left out
-      --pad            complete a short last frame by repeating its last whole row
-      --max-rows ROWS  refuse a grid that needs more rows: N of each color, or R,G,B
-
-    """
-
-  ending = """
-      --delay D        scan steadily, D line periods behind the source, or the 'least'
-      --blanking B     with --delay, leave B idle line periods between frames (0 to 32768)
-      --refresh HZ     with --delay, report the latency at HZ frames a second (1 to 1000)
-      -h, --help
-
-    """
-
-  with_tool(() => {
-    expect run_command("--help") == CommandResult { stdout: commands }
-    expect run_command("plan --help") == CommandResult { stdout: plan_start + ending }
-    expect run_command("warp --help") == CommandResult { stdout: warp_start + ending }
   })
 }
