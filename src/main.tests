@@ -1,13 +1,10 @@
 // Grids and helpers for the tests in end_to_end/, which run the real main on a simulated machine.
 import tasks
 import unix { SignalKind }
-import server/scenarios {
-  CommandResult, HostProcess, becomes_true, run_command, start_command, write_file,
-}
+import server/scenarios { CommandResult, HostProcess, run_command, start_command, write_file }
 import ./model
 import ./pace { Pace }
-import ./picture { Point }
-import ./samples { Sample, Slack, extent, file_text, grid_of, identity_grid, one_cell_grid, pixel }
+import ./samples { Sample, Slack, file_text, identity_grid, one_cell_grid, pixel }
 
 // Red stays where it is, green moves up half a row, and blue moves up two rows.
 pub const shift_grid = """
@@ -98,17 +95,17 @@ fn result_of(process: HostProcess) -> CommandResult {
 }
 
 // Warps a file of these bytes, by the grid that write_grid wrote.
-fn warp_bytes(input: [u8], options: Str = "") -> CommandResult {
+pub fn warp_bytes(input: [u8], options: Str = "") -> CommandResult {
   write_file("frames", input)
   result_of(start_command("warp grid frames {options}"))
 }
 
-fn pace_options(pace: Pace?) -> Text {
+pub fn pace_options(pace: Pace?) -> Text {
   pace.map(it => "--delay {it.delay} --blanking {it.blanking}") else ""
 }
 
 // Checks the four lines of either command's table.
-fn expect_peaks(text: Str, peaks: [Int; 3], width: Int) {
+pub fn expect_peaks(text: Str, peaks: [Int; 3], width: Int) {
   expected = [("red", peaks[0]), ("green", peaks[1]), ("blue", peaks[2]), ("total", peaks.sum())]
   first = if text.starts_with("warped") { 2 } else { 1 }
   expect text.lines()[first..first + 4].map(line => line.words().list().join(" "))
@@ -117,243 +114,6 @@ fn expect_peaks(text: Str, peaks: [Int; 3], width: Int) {
 
 pub fn failure(exit_code: Int, message: Str) -> CommandResult {
   CommandResult { exit_code, stderr: "prewarp: {message}\n" }
-}
-
-test "plan reports each color's peak" with scenarios {
-  with_tool(() => {
-    expect run_command("plan shift") == CommandResult { stdout: shift_report }
-  })
-}
-
-test "the schedule says when each row is written and discarded" with scenarios {
-  header = "output_row,after_source_row,discard_red,discard_green,discard_blue\n"
-  with_tool(() => {
-    expect run_command("plan shift --schedule")
-      == CommandResult { stdout: header + "0,2,0,0,2\n1,3,1,1,3\n2,3,2,2,\n3,3,3,3,\n" }
-
-    write_file("middle", "frame 1 2\ncell 1 2\n" + "0 0.5  0 0  0 1\n".repeat(4))
-    expect run_command("plan middle --schedule").stdout == header + "0,1,,,\n1,1,0 1,0,1\n"
-  })
-}
-
-test "the schedule matches the model's" (sample: Sample) with scenarios {
-  with_tool(() => {
-    write_grid(sample.grid())
-    expect run_command("plan grid --schedule").stdout.lines()[1..].join("\n")
-      == model.schedule(sample.grid())
-  })
-}
-
-test "warp reads a file or standard input, and reports its peak" with scenarios {
-  with_tool(() => {
-    write_file("two", frame + frame)
-    expected = CommandResult {
-      stdout: as_text(shifted_frame + shifted_frame),
-      stderr: "warped 2 frames\n{shift_report}",
-    }
-
-    expect run_command("warp shift two") == expected
-    expect run_command("warp shift", input: frame + frame) == expected
-    expect run_command("warp shift -", input: frame + frame) == expected
-    expect run_command("warp shift gone") == failure(2, "gone: no such file or folder")
-  })
-}
-
-test "warp matches the model" (sample: Sample) with scenarios {
-  frames = sample.frames(2)
-  with_tool(() => {
-    write_grid(sample.grid())
-    outcome = warp_bytes(frames.flatten())
-    expect outcome.exit_code == 0
-    expect outcome.stdout == as_text(frames.flat_map(each => model.warp(sample.grid(), each)))
-  })
-}
-
-test "both commands report the model's peaks" (sample: Sample) with scenarios {
-  with_tool(() => {
-    write_grid(sample.grid())
-    planned = run_command("plan grid").stdout
-    expect_peaks(planned, model.timeline(sample.grid()).peak_rows, sample.width)
-    expect run_command("warp grid", input: sample.frames(1)[0]).stderr
-      == "warped 1 frame\n{planned}"
-  })
-}
-
-test "a row comes out while its frame is still arriving" with scenarios {
-  with_tool(() => {
-    process = start_command("warp shift" + each("", " --pad"))
-    process.type_bytes(frame[..20])
-    expect becomes_true(1s, () => process.stdout_bytes() == shifted_frame[..6])
-
-    process.type_bytes(frame[20..])
-    expect becomes_true(1s, () => process.stdout_bytes() == shifted_frame)
-    process.close_input()
-    expect process.wait_for_exit(1s) == 0
-  })
-}
-
-test "no input gives no output, even if the first rows would be black" with scenarios {
-  with_tool(() => {
-    write_file("black", "frame 1 1\ncell 1 1\n" + "9 9 9 9 9 9\n".repeat(4))
-    outcome = run_command("warp black")
-    expect outcome.exit_code == 0 and outcome.stdout == ""
-    expect outcome.stderr.starts_with("warped 0 frames\n")
-  })
-}
-
-test "a frame that's cut short is an error, after the rows that were ready" with scenarios {
-  (received, written) = each((1, 0), (6, 0), (18, 6), (23, 6))
-  with_tool(() => {
-    expect run_command("warp shift", input: frame + frame[..received]) == CommandResult {
-      ..failure(2, "the last frame has only {received} of its 24 bytes"),
-      stdout: as_text(shifted_frame + shifted_frame[..written]),
-    }
-  })
-}
-
-test "wherever the input ends, just the model's ready rows are out" (sample: Sample, cut: u16)
-    with scenarios {
-  capture = sample.capture(cut, min_frames: 1)
-  ready =
-    model.timeline(sample.grid()).ready_after.count(newest => newest < capture.rows_received())
-  with_tool(() => {
-    write_grid(sample.grid())
-    outcome = warp_bytes(capture.input())
-    expect outcome.exit_code == if capture.received == 0 { 0 } else { 2 }
-    expect outcome.stdout == as_text(capture.model_output(ready))
-  })
-}
-
-test "a reader that goes away ends the tool with 141" with scenarios {
-  with_tool(() => {
-    write_file("one", frame)
-    process = start_command("warp shift one")
-    process.close_output()
-    expect process.wait_for_exit(1m) == 141
-  })
-}
-
-test "a report that's lost is an error, after all of the frames" with scenarios {
-  with_tool(() => {
-    Stderr.write.answer_next(:failed(:full))
-    expect run_command("warp shift", input: frame) == CommandResult {
-      ..failure(101, "the output is incomplete: standard error: the disk is full"),
-      stdout: as_text(shifted_frame),
-    }
-  })
-}
-
-test "a paced plan counts the rows of two frames, and reports its delay" with scenarios {
-  expected = """
-    color  peak rows       bytes
-    red            2           2
-    green          5           5
-    blue           5           5
-    total         12          12
-    100.00% of a 1x4 frame
-    delay 4 (least 3), blanking 0
-
-    """
-
-  with_tool(() => {
-    expect run_command("plan mixed --delay 4") == CommandResult { stdout: expected }
-    expect run_command("plan shift --delay least --blanking 32768")
-      == CommandResult { stdout: shift_report + "delay 2 (least 2), blanking 32768\n" }
-  })
-}
-
-test "paced peaks may exceed a frame" with scenarios {
-  with_tool(() => {
-    write_grid(identity_grid(1, 1))
-    expect run_command("plan grid --delay 1").stdout.contains("\n200.00% of a 1x1 frame\n")
-  })
-}
-
-test "a paced schedule gives each row's tick" with scenarios {
-  header = "output_row,tick,discard_red,discard_green,discard_blue\n"
-  with_tool(() => {
-    expect run_command("plan shift --delay 3 --schedule" + each("", " --blanking 7 --refresh 90"))
-      == CommandResult { stdout: header + "0,3,0,0,2\n1,4,1,1,3\n2,5,2,2,\n3,6,3,3,\n" }
-  })
-}
-
-test "at a pace, both commands report the model's peaks" (sample: Sample, slack: Slack)
-    with scenarios {
-  grid = sample.grid()
-  pace = slack.pace(grid)
-  Pace { delay, blanking, .. } = pace
-  options = pace_options(pace)
-  frames = sample.frames(2)
-  with_tool(() => {
-    write_grid(grid)
-    planned = run_command("plan grid {options}").stdout
-    expect_peaks(planned, model.paced_run(grid, delay, blanking, 3).peak_rows, sample.width)
-    expect planned.lines()[6..]
-      == ["delay {delay} (least {model.least_delay(grid)}), blanking {blanking}"]
-    expect run_command("warp grid {options}", input: frames[0] + frames[1]).stderr
-      == "warped 2 frames\n{planned}"
-
-    alone = run_command("warp grid {options}", input: frames[0]).stderr
-    expect_peaks(alone, model.paced_run(grid, delay, blanking, 1).peak_rows, sample.width)
-  })
-}
-
-test "while warp waits for a row, just those due before its tick are out" with scenarios {
-  (delay, blanking) = (each(2, 4), each(0, 1, 9))
-  expected = shifted_frame + shifted_frame
-  ticks = List.filled_by(9, index => index / 4 * (4 + blanking) + index % 4)
-  with_tool(() => {
-    process = start_command("warp shift --delay {delay} --blanking {blanking}" + each("", " --pad"))
-    for index in 0..8 {
-      process.type_bytes(frame[index % 4 * 6..][..6])
-      _ = tasks.sleep(1s)
-      due = ticks.count(tick => tick + delay < ticks[index + 1])
-      expect process.stdout_bytes() == expected[..due * 6]
-    }
-
-    process.close_input()
-    expect process.wait_for_exit(1s) == 0
-    expect process.stdout_bytes() == expected
-  })
-}
-
-test "a short frame doesn't cost the whole one before it any rows" with scenarios {
-  with_tool(() => {
-    expect run_command(
-      "warp shift --delay 4",
-      input: "Aa0Bb1Cc2Dd3Ee4Ff5Gg6Hh7Ss9Tt8Uu7Vv6Ww5Xx4Yy",
-    )
-      == CommandResult {
-        ..failure(2, "the last frame has only 20 of its 24 bytes"),
-        stdout: "Ab4Bc5Cd6De7Ef\u{0}Fg\u{0}G4\u{0}H4\u{0}",
-      }
-  })
-}
-
-test "wherever paced input ends, its last frame gives just the rows that were due" (
-  sample: Sample,
-  slack: Slack,
-  cut: u16,
-) with scenarios {
-  pace = slack.pace(sample.grid())
-  capture = sample.capture(cut)
-  due = max(capture.rows_received() - pace.delay, 0)
-  with_tool(() => {
-    write_grid(sample.grid())
-    outcome = warp_bytes(capture.input(), pace_options(pace))
-    expect outcome.exit_code == if capture.received == 0 { 0 } else { 2 }
-    expect outcome.stdout == as_text(capture.model_output(due))
-  })
-}
-
-test "a refresh rate adds the latency to both reports" with scenarios {
-  options = "shift --delay least --blanking 1 --refresh 90"
-  expected = shift_report + "delay 2 (least 2), blanking 1\nlatency 4444 us at 90 Hz\n"
-  with_tool(() => {
-    expect run_command("plan {options}") == CommandResult { stdout: expected }
-    expect run_command("warp {options}", input: frame)
-      == CommandResult { stdout: as_text(shifted_frame), stderr: "warped 1 frame\n{expected}" }
-  })
 }
 
 test "--pad completes a frame from its last whole row" with scenarios {
@@ -529,56 +289,6 @@ test "after Ctrl-C, other signals stop warp --pad, with nothing padded or report
     process = interrupted_warp("--pad", "abcdef")
     process.signal(signal)
     expect result_of(process) == CommandResult { exit_code, stdout: "abcdef" }
-  })
-}
-
-test "a half goes up in plan's percentage" with scenarios {
-  (width, height, blue_shift, options, percent) = each(
-    (1, 4000, 0, " --delay 2", "0.08"),
-    (1, 4000, 3, "", "0.08"),
-    (1, 800, 0, "", "0.13"),
-    (1, 4001, 0, " --delay 2", "0.07"),
-    (2, 4000, 0, " --delay 40", "1.03"),
-    (1, 20_000, 0, " --delay 200", "1.01"),
-  )
-
-  with_tool(() => {
-    write_grid(
-      one_cell_grid(width, height, (color, x, y) => pixel(x, y + [0, 0, blue_shift][color]))
-    )
-    outcome = run_command("plan grid{options}")
-    expect outcome.exit_code == 0
-    expect outcome.stdout.lines()[5] == "{percent}% of a {width}x{height} frame"
-  })
-}
-
-test "a half goes up in warp's percentage" with scenarios {
-  with_tool(() => {
-    write_grid(identity_grid(1, 4000))
-    outcome = run_command("warp grid --pad --delay 2", input: "abc")
-    expect outcome.exit_code == 0 and outcome.stdout == "abc".repeat(4000)
-    expect outcome.stderr.lines()[6] == "0.08% of a 1x4000 frame"
-  })
-}
-
-test "each color is blended across a row, and with black past its edges" with scenarios {
-  grid = grid_of(extent(3, 3), extent(2, 2), (color, x, y) => {
-    Point { x: x * 256 + [-128, 0, 64][color], y: y * 256 }
-  })
-
-  with_tool(() => {
-    write_grid(grid)
-    outcome = run_command("warp grid -", input: "AaKDdNGgQBbLEeOHhRCcMFfPIiS")
-    expect outcome.exit_code == 0 and outcome.stdout == `!aLCdOFg=!bMDePGh>"cNEfQHi>`
-    expect outcome.stderr.starts_with("warped 1 frame\n")
-  })
-}
-
-test "the schedule leaves out the rows that a color never samples" with scenarios {
-  header = "output_row,after_source_row,discard_red,discard_green,discard_blue\n"
-  with_tool(() => {
-    expect run_command("plan sparse --schedule")
-      == CommandResult { stdout: header + "0,2,0,,\n1,2,2,,\n2,2,,,\n3,2,,1 2,\n" }
   })
 }
 
