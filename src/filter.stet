@@ -161,13 +161,13 @@ pub fn warp_frames(edit stream: Stream, edit input: io.Reader, pad: Bool) -> Tot
     output_ends_with_the_padding(stream, padded)
   }
 
-  proof peaks_go_by_the_frames(stream)
+  proof peaks_go_by_the_frames(stream)  // This is for the claims on the peaks.
+
   if added_rows == 0 { refuse_short_frame(stream, left_over) }
   Totals { frames: stream.frames_read, added_rows }
 }
 
-// Warps rows as they arrive, until less than one is left. With keeps_last, returns the last of
-// them.
+// Warps rows as they arrive, until less than one is left. With keeps_last, returns the last one.
 fn warp_whole_rows(edit stream: Stream, edit input: io.Reader, keeps_last: Bool) -> List<u8>
     fails Stopped {
   spec grid = old stream.plan.grid

@@ -7,6 +7,7 @@ import cli
 import io
 import system
 import ./failure { Failure, bad_input }
+import ./filter
 import ./grid { Grid }
 import ./grid_file
 import ./options { Command, SharedOptions }
@@ -17,7 +18,6 @@ import ./requested_pace { BadDelay, plan_for }
 import ./row_limit { RowLimit }
 import ./signals
 import ./warp_command
-import ./filter
 
 fn main() -> u8 {
   // A valid command line is run once, and the exit code tells how that ended.
